@@ -1,0 +1,3 @@
+# firing_panel
+
+The interlock rules of a fireworks firing panel, as a Stet package: key, arm, continuity test, fire.

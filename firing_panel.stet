@@ -1,0 +1,3 @@
+// The interlock rules of a fireworks firing panel: key, arm, continuity test, fire.
+
+pub module
