@@ -1,0 +1,14 @@
+// Why the panel turned a request down, in words that can go on its display.
+
+pub type Refusal = out_of_order | no_such_rail | key_off | switch_already_on
+
+Refusal is Shown {
+  fn text(self) -> Text {
+    match self {
+      :out_of_order => "the time is earlier than one that was already reported"
+      :no_such_rail => "the panel has no such rail"
+      :key_off => "the key is off"
+      :switch_already_on => "the rail's arm switch is already on, and has to be turned off first"
+    }
+  }
+}
