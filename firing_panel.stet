@@ -17,8 +17,16 @@ pub type NoSafeTestCurrent = igniter.NoSafeTestCurrent
 pub type Refusal = refusal.Refusal
 
 pub type RailState = disarmed | armed
+pub type CueState = untested | passed | failed
+pub type Continuity = passed | failed
 
-type Cue { igniter: IgniterClass }
+// A rail's position on the panel, and a cue's position on that rail. Both count from 0.
+pub data CueId { rail: Int, position: Int }
+
+// A cue that may be tested, and the current to test it with.
+pub data CueTest { cue: CueId, current: Microamps }
+
+type Cue { igniter: IgniterClass, state: CueState = :untested }
 
 // The switch is on while the caller holds the rail's ArmedRail, which can outlast the arming.
 type Rail { cues: List<Cue>, state: RailState = :disarmed, is_switch_on: Bool = false }
@@ -34,6 +42,11 @@ pub unique type Panel {
   // No rail is armed without the key.
   claim @is_key_on or every rail in @rails { rail.state != :armed }
 
+  // A cue keeps the igniter class that it was given.
+  claim every pub method {
+    every cue: CueId { @igniter_class(cue) == (old self).igniter_class(cue) }
+  }
+
 // Stands for an arm switch that's on. It can't be copied or dropped, so code that arms a rail only
 // compiles if every path hands this back to `disarm`.
 pub unique type ArmedRail { pub readonly panel_id: Int, pub readonly rail: Size } must finish
@@ -42,11 +55,45 @@ pub unique type ArmedRail { pub readonly panel_id: Int, pub readonly rail: Size 
 // of a program its own id, so that one can't be handed another's ArmedRail.
 pub fn Panel.new(id: Int, rails: [List<IgniterClass>]) -> Panel {
   claim result.id == id and not result.is_key_on and result.latest_time is none
+  claim every cue: CueId {
+    result.igniter_class(cue) == rails.get(cue.rail)?.get(cue.position)
+  }
 
   Panel { id, rails: rails.map(classes => Rail { cues: classes.map(igniter => Cue { igniter }) }) }
 }
 
 pub fn Panel.rail_state(self, rail: Int) -> RailState? { @rails.get(rail)?.state }
+
+pub fn Panel.cue_state(self, cue: CueId) -> CueState? { @find_cue(cue)?.state }
+
+pub fn Panel.igniter_class(self, cue: CueId) -> IgniterClass? { @find_cue(cue)?.igniter }
+
+// Lists every cue, rail by rail.
+pub fn Panel.cues(self) -> List<CueId> {
+  claim every cue: CueId { result.has(cue) == @has_cue(cue) }
+
+  var cues = List<CueId>()
+  for rail in 0..@rails.size {
+    invariant every cue: CueId { cues.has(cue) == (cue.rail < rail and @has_cue(cue)) }
+
+    for position in 0..@rails[rail].cues.size {
+      invariant every cue: CueId {
+        cues.has(cue)
+          == if cue.rail == rail {
+            0 <= cue.position < position
+          } else {
+            cue.rail < rail and @has_cue(cue)
+          }
+      }
+
+      cues.push(CueId { rail, position })
+    }
+  }
+
+  cues
+}
+
+fn Panel.find_cue(self, cue: CueId) -> Cue? { (try @rails.get(cue.rail)).cues.get(cue.position) }
 
 // Time
 
@@ -82,7 +129,8 @@ pub fn Panel.remove_key(edit self, at: Duration) {
 
 // Arming
 
-// Reports that a rail's arm switch was turned on.
+// Reports that a rail's arm switch was turned on. Its cues have to be tested anew, since they may
+// have been rewired while it was disarmed.
 pub fn Panel.arm(edit self, rail: Int, at: Duration) -> ArmedRail fails Refusal {
   claim if succeeds { old @is_key_on and @rail_state(rail) == :armed }
   claim if succeeds { result.rail == rail and @can_take_back(result) }
@@ -121,6 +169,76 @@ pub fn Panel.can_take_back(self, armed: ArmedRail) -> Bool {
 fn Rail.arm(edit self) {
   @is_switch_on = true
   @state = :armed
+  for edit cue in @cues { cue.state = :untested }
 }
 
 fn Rail.disarm(edit self) { @state = :disarmed }
+
+// Continuity tests
+
+// Lists the cues that may be tested, rail by rail.
+pub fn Panel.testable_cues(self) -> List<CueTest> {
+  // No test in the list can light its igniter.
+  claim every allowed in result {
+    @igniter_class(allowed.cue) is some(class) and Int(allowed.current) < Int(class.no_fire_current)
+  }
+
+  claim every allowed in result { @is_testable(allowed.cue) }
+  claim every cue: CueId {
+    if @is_testable(cue) { result.any(allowed => allowed.cue == cue) }
+  }
+
+  @cues().filter_map(cue => CueTest { cue, current: @test_current(cue) catch _ { return none } })
+}
+
+// Returns the current to test a cue with, or fails if it may not be tested.
+pub fn Panel.test_current(self, cue: CueId) -> Microamps fails Refusal {
+  claim succeeds == @is_testable(cue)
+  claim if succeeds {
+    @igniter_class(cue) is some(class) and 0 < Int(result) < Int(class.no_fire_current)
+  }
+
+  found = @live_cue(cue)
+  match found.state {
+    :untested | :passed => found.igniter.test_current()
+    // A marginal connection would pass sooner or later, so a failure stands until the next arming.
+    :failed => fail :continuity_failed
+  }
+}
+
+// Reports the result of a cue's continuity test.
+pub fn Panel.record_test(edit self, cue: CueId, outcome: Continuity, at: Duration) fails Refusal {
+  claim succeeds == ((old self).is_testable(cue) and not (old self).is_out_of_order(at))
+  claim if fails { @rails == old @rails }
+  claim if succeeds {
+    @cue_state(cue) == if outcome == :passed { :passed } else { :failed }
+  }
+
+  claim every other: CueId {
+    other == cue or @cue_state(other) == (old self).cue_state(other)
+  }
+
+  @advance_time(at)
+  if @is_out_of_order(at) { fail :out_of_order }
+  _ = @test_current(cue)
+  @rails[cue.rail].cues[cue.position].state = match outcome {
+    :passed => :passed
+    :failed => :failed
+  }
+}
+
+// Returns a cue that current may be sent to, for a test or to fire it.
+fn Panel.live_cue(self, cue: CueId) -> Cue fails Refusal {
+  found = @find_cue(cue) else fail :no_such_cue
+  if not @is_key_on { fail :key_off }
+  if @rail_state(cue.rail) != :armed { fail :not_armed }
+  found
+}
+
+// The claims above are written in terms of these definitions, which are never compiled.
+
+pub spec fn Panel.has_cue(self, cue: CueId) -> Bool { @cue_state(cue) is not none }
+
+pub spec fn Panel.is_testable(self, cue: CueId) -> Bool {
+  @is_key_on and @rail_state(cue.rail) == :armed and @cue_state(cue) is some(:untested | :passed)
+}

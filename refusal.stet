@@ -1,14 +1,24 @@
 // Why the panel turned a request down, in words that can go on its display.
 
-pub type Refusal = out_of_order | no_such_rail | key_off | switch_already_on
+pub type Refusal =
+  | out_of_order
+  | no_such_rail
+  | no_such_cue
+  | key_off
+  | switch_already_on
+  | not_armed
+  | continuity_failed
 
 Refusal is Shown {
   fn text(self) -> Text {
     match self {
       :out_of_order => "the time is earlier than one that was already reported"
       :no_such_rail => "the panel has no such rail"
+      :no_such_cue => "the panel has no such cue"
       :key_off => "the key is off"
       :switch_already_on => "the rail's arm switch is already on, and has to be turned off first"
+      :not_armed => "the rail isn't armed"
+      :continuity_failed => "the cue failed its continuity test"
     }
   }
 }
