@@ -16,8 +16,12 @@ pub type IgniterClass = igniter.IgniterClass
 pub type NoSafeTestCurrent = igniter.NoSafeTestCurrent
 pub type Refusal = refusal.Refusal
 
-pub type RailState = disarmed | armed
-pub type CueState = untested | passed | failed
+// A dead-man press allows firing until it's this old.
+pub const dead_man_window = 2000ms
+
+// A rail is fired once its last cue is.
+pub type RailState = disarmed | armed | fired
+pub type CueState = untested | passed | failed | fired
 pub type Continuity = passed | failed
 
 // A rail's position on the panel, and a cue's position on that rail. Both count from 0.
@@ -36,11 +40,20 @@ type Rail { cues: List<Cue>, state: RailState = :disarmed, is_switch_on: Bool = 
 pub unique type Panel {
   pub readonly id: Int,
   pub readonly is_key_on: Bool = false,
+  pub readonly last_press: Duration? = none,
   pub readonly latest_time: Duration? = none,
   rails: List<Rail>,
 }
   // No rail is armed without the key.
   claim @is_key_on or every rail in @rails { rail.state != :armed }
+
+  // No press is in the future, where it would stay fresh for too long.
+  claim if @last_press is some(press) { @latest_time is some(latest) and press <= latest }
+
+  // Nothing else fires a cue, or forgets that one was fired.
+  claim every pub method except [fire] {
+    every cue: CueId { @has_fired(cue) == (old self).has_fired(cue) }
+  }
 
   // A cue keeps the igniter class that it was given.
   claim every pub method {
@@ -54,7 +67,8 @@ pub unique type ArmedRail { pub readonly panel_id: Int, pub readonly rail: Size 
 // Makes a panel with its key out. Each rail lists the igniter classes of its cues. Give each panel
 // of a program its own id, so that one can't be handed another's ArmedRail.
 pub fn Panel.new(id: Int, rails: [List<IgniterClass>]) -> Panel {
-  claim result.id == id and not result.is_key_on and result.latest_time is none
+  claim result.id == id and not result.is_key_on
+  claim result.last_press is none and result.latest_time is none
   claim every cue: CueId {
     result.igniter_class(cue) == rails.get(cue.rail)?.get(cue.position)
   }
@@ -146,14 +160,17 @@ fn Panel.arm_refusal(self, position: Int, at: Duration) -> Refusal? {
   rail = @rails.get(position) else return :no_such_rail
   if @is_out_of_order(at) { return :out_of_order }
   if not @is_key_on { return :key_off }
+  if rail.state == :fired { return :already_fired }
   if rail.is_switch_on { :switch_already_on } else { none }
 }
 
-// Reports that a rail's arm switch was turned off. That's never refused, whatever the time.
+// Reports that a rail's arm switch was turned off. That's never refused, whatever the time. The
+// rail ends as fired if its last cue was, and otherwise as disarmed.
 pub fn Panel.disarm(edit self, take armed: ArmedRail, at: Duration) {
   // Accepting another panel's would leave that panel's rail armed, and forgotten.
   require @can_take_back(armed)
-  claim @rail_state(old armed.rail) == :disarmed
+  claim @rail_state(old armed.rail)
+    == if (old self).rail_state(old armed.rail) == :fired { :fired } else { :disarmed }
 
   ArmedRail { rail, .. } = take armed
   @advance_time(at)
@@ -169,10 +186,14 @@ pub fn Panel.can_take_back(self, armed: ArmedRail) -> Bool {
 fn Rail.arm(edit self) {
   @is_switch_on = true
   @state = :armed
-  for edit cue in @cues { cue.state = :untested }
+  for edit cue in @cues {
+    if cue.state != :fired { cue.state = :untested }
+  }
 }
 
-fn Rail.disarm(edit self) { @state = :disarmed }
+fn Rail.disarm(edit self) {
+  if @state == :armed { @state = :disarmed }
+}
 
 // Continuity tests
 
@@ -203,6 +224,7 @@ pub fn Panel.test_current(self, cue: CueId) -> Microamps fails Refusal {
     :untested | :passed => found.igniter.test_current()
     // A marginal connection would pass sooner or later, so a failure stands until the next arming.
     :failed => fail :continuity_failed
+    :fired => fail :already_fired
   }
 }
 
@@ -235,9 +257,84 @@ fn Panel.live_cue(self, cue: CueId) -> Cue fails Refusal {
   found
 }
 
+// Firing
+
+// Reports a press of the dead-man switch. While it's held down, keep reporting it.
+pub fn Panel.press_dead_man(edit self, at: Duration) fails Refusal {
+  claim fails == (old self).is_out_of_order(at)
+  claim @last_press == if succeeds { some(at) } else { old @last_press }
+  claim @rails == old @rails
+
+  @advance_time(at)
+  if @is_out_of_order(at) { fail :out_of_order }
+  @last_press = at
+}
+
+// Lists the cues that `fire` would accept now, rail by rail.
+pub fn Panel.fireable_cues(self, now: Duration) -> List<CueId> {
+  claim every cue: CueId { result.has(cue) == @may_fire(cue, now) }
+
+  @cues().filter(cue => @fire_refusal(cue, now) is none)
+}
+
+// Returns why `fire` would refuse a cue now, or none if it wouldn't.
+pub fn Panel.fire_refusal(self, cue: CueId, now: Duration) -> Refusal? {
+  claim (result is none) == @may_fire(cue, now)
+
+  if @is_out_of_order(now) { return :out_of_order }
+  found = @live_cue(cue) catch reason { return reason }
+  if not @has_recent_press(now) { return :no_recent_press }
+  match found.state {
+    :untested => :untested
+    :passed => none
+    :failed => :continuity_failed
+    :fired => :already_fired
+  }
+}
+
+// Records a cue as fired. Send the firing current only if this succeeds.
+pub fn Panel.fire(edit self, cue: CueId, at: Duration) fails Refusal {
+  claim succeeds == (old self).may_fire(cue, at)
+  claim if succeeds { @has_fired(cue) } else { @rails == old @rails }
+  claim every other: CueId {
+    other == cue or @cue_state(other) == (old self).cue_state(other)
+  }
+
+  @advance_time(at)
+  if @fire_refusal(cue, at) is some(reason) { fail reason }
+  @rails[cue.rail].mark_fired(cue.position)
+}
+
+fn Panel.has_recent_press(self, now: Duration) -> Bool {
+  @last_press is some(press) and now - press < dead_man_window
+}
+
+fn Rail.mark_fired(edit self, position: Size) {
+  require position < @cues.size
+
+  @cues[position].state = :fired
+  if @cues.all(cue => cue.state == :fired) { @state = :fired }
+}
+
 // The claims above are written in terms of these definitions, which are never compiled.
 
 pub spec fn Panel.has_cue(self, cue: CueId) -> Bool { @cue_state(cue) is not none }
+
+pub spec fn Panel.has_fired(self, cue: CueId) -> Bool { @cue_state(cue) == :fired }
+
+// The key is on, the rail is armed, and the last dead-man press is under 2000 ms old.
+pub spec fn Panel.interlocks_are_closed(self, rail: Int, now: Duration) -> Bool {
+  @is_key_on
+    and @rail_state(rail) == :armed
+    and @last_press is some(press)
+    and 0ms <= now - press < 2000ms
+    and @latest_time is some(latest)
+    and latest <= now
+}
+
+pub spec fn Panel.may_fire(self, cue: CueId, now: Duration) -> Bool {
+  @interlocks_are_closed(cue.rail, now) and @cue_state(cue) == :passed
+}
 
 pub spec fn Panel.is_testable(self, cue: CueId) -> Bool {
   @is_key_on and @rail_state(cue.rail) == :armed and @cue_state(cue) is some(:untested | :passed)

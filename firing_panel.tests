@@ -137,3 +137,104 @@ test "results can be read on a disarmed rail, and are cleared when it's armed ag
   expect panel.cycle_switch(0, 4s) is none
   expect panel.cue_state(first_cue) == :untested and panel.cue_state(second_cue) == :untested
 }
+
+// Runs the steps with rail 0 armed, its first cue passed, and the dead-man pressed at 10 s.
+fn with_cue_ready(steps: fn(edit Panel) fails Refusal) {
+  with_armed_rail((edit panel) => {
+    panel.record_test(first_cue, :passed, 1s)
+    panel.press_dead_man(10s)
+    steps(edit panel)
+  })
+}
+
+test "a cue fires once, on a press that's under 2000 ms old" {
+  at = 10s + each(0ms, 1999ms, 1_999_999us)
+  with_cue_ready((edit panel) => {
+    expect panel.fireable_cues(at) == [first_cue]
+    panel.fire(first_cue, at)
+    expect panel.cue_state(first_cue) == :fired and panel.rail_state(0) == :armed
+    expect panel.fire(first_cue, at) fails :already_fired
+    expect panel.record_test(first_cue, :passed, at) fails :already_fired
+  })
+}
+
+test "a press that's 2000 ms old or more fires nothing, until the next" {
+  at = 10s + each(2000ms, 2001ms, 30m)
+  with_cue_ready((edit panel) => {
+    expect panel.fireable_cues(at).is_empty()
+    expect panel.fire(first_cue, at) fails :no_recent_press
+    panel.press_dead_man(at)
+    panel.fire(first_cue, at)
+  })
+}
+
+test "nothing fires before the first press" {
+  with_armed_rail((edit panel) => {
+    panel.record_test(first_cue, :passed, 0s)
+    expect panel.fire(first_cue, 0s) fails :no_recent_press
+  })
+}
+
+test "a stale press can't be revived by going back in time" {
+  with_cue_ready((edit panel) => {
+    expect panel.fire(first_cue, 13s) fails :no_recent_press
+    expect panel.fire(first_cue, 11s) fails :out_of_order
+  })
+}
+
+test "a press that's dated in the future doesn't fire a cue now" {
+  with_cue_ready((edit panel) => {
+    panel.press_dead_man(24h * 365)
+    expect panel.fire(first_cue, 11s) fails :out_of_order
+  })
+}
+
+test "times at the ends of their range don't wrap around" {
+  (earliest, latest) = (Duration.from_ms(Int.min_value()), Duration.from_ms(Int.max_value()))
+  var panel = new_panel()
+  panel.press_dead_man(earliest)
+  expect panel.has_recent_press(earliest) and not panel.has_recent_press(latest)
+}
+
+test "a cue doesn't fire without the key, or after the key is put back" {
+  with_cue_ready((edit panel) => {
+    panel.remove_key(10s)
+    expect panel.fire(first_cue, 10s) fails :key_off
+    panel.turn_key_on(10s)
+    expect panel.fire(first_cue, 10s) fails :not_armed
+  })
+}
+
+test "a cue doesn't fire unless it passed its test" {
+  with_cue_ready((edit panel) => {
+    expect panel.fire(second_cue, 10s) fails :untested
+    panel.record_test(second_cue, :failed, 10s)
+    expect panel.fire(second_cue, 10s) fails :continuity_failed
+    expect panel.fireable_cues(10s) == [first_cue]
+  })
+}
+
+fn Panel.test_and_fire(edit self, cue: CueId, at: Duration) {
+  allowed(() => {
+    @record_test(cue, :passed, at)
+    @press_dead_man(at)
+    @fire(cue, at)
+  })
+}
+
+test "a rail ends as fired with its last cue, even if that's in a later arming" {
+  var panel = panel_with_key_on()
+  first_arming = panel.arm(0, 1s)
+  panel.test_and_fire(first_cue, 2s)
+  panel.disarm(take first_arming, 3s)
+  expect panel.rail_state(0) == :disarmed
+
+  second_arming = panel.arm(0, 4s)
+  expect panel.cue_state(first_cue) == :fired
+  panel.test_and_fire(second_cue, 5s)
+  expect panel.rail_state(0) == :fired
+  panel.disarm(take second_arming, 6s)
+  expect panel.cycle_switch(0, 7s) == :already_fired
+  panel.remove_key(8s)
+  expect panel.rail_state(0) == :fired
+}

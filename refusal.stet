@@ -7,7 +7,10 @@ pub type Refusal =
   | key_off
   | switch_already_on
   | not_armed
+  | already_fired
+  | untested
   | continuity_failed
+  | no_recent_press
 
 Refusal is Shown {
   fn text(self) -> Text {
@@ -18,7 +21,10 @@ Refusal is Shown {
       :key_off => "the key is off"
       :switch_already_on => "the rail's arm switch is already on, and has to be turned off first"
       :not_armed => "the rail isn't armed"
+      :already_fired => "it has already been fired"
+      :untested => "the cue hasn't been tested since its rail was armed"
       :continuity_failed => "the cue failed its continuity test"
+      :no_recent_press => "the dead-man switch hasn't been pressed in the last two seconds"
     }
   }
 }
