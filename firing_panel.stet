@@ -51,8 +51,22 @@ pub unique type Panel {
   claim if @last_press is some(press) { @latest_time is some(latest) and press <= latest }
 
   // Nothing else fires a cue, or forgets that one was fired.
-  claim every pub method except [fire] {
+  claim every pub method except [fire, fire_despite_failed_test] {
     every cue: CueId { @has_fired(cue) == (old self).has_fired(cue) }
+  }
+
+  // Only the marked function fires a cue that hasn't passed its test.
+  claim every pub method except [fire_despite_failed_test] {
+    every cue: CueId {
+      if @has_fired(cue) { (old self).cue_state(cue) is some(:passed | :fired) }
+    }
+  }
+
+  // A failed test stands until the rail is armed again.
+  claim every pub method except [arm, fire_despite_failed_test] {
+    every cue: CueId {
+      if (old self).cue_state(cue) == :failed { @cue_state(cue) == :failed }
+    }
   }
 
   // A cue keeps the igniter class that it was given.
@@ -277,9 +291,12 @@ pub fn Panel.fireable_cues(self, now: Duration) -> List<CueId> {
   @cues().filter(cue => @fire_refusal(cue, now) is none)
 }
 
-// Returns why `fire` would refuse a cue now, or none if it wouldn't.
+// Returns why `fire` would refuse a cue now, or none if it wouldn't. It's :continuity_failed only
+// if nothing else is in the way.
 pub fn Panel.fire_refusal(self, cue: CueId, now: Duration) -> Refusal? {
   claim (result is none) == @may_fire(cue, now)
+  claim (result == :continuity_failed)
+    == (@interlocks_are_closed(cue.rail, now) and @cue_state(cue) == :failed)
 
   if @is_out_of_order(now) { return :out_of_order }
   found = @live_cue(cue) catch reason { return reason }
@@ -302,6 +319,25 @@ pub fn Panel.fire(edit self, cue: CueId, at: Duration) fails Refusal {
 
   @advance_time(at)
   if @fire_refusal(cue, at) is some(reason) { fail reason }
+  @rails[cue.rail].mark_fired(cue.position)
+}
+
+// Does what `fire` does, and also accepts a cue whose continuity test failed, since a marginal
+// connection often still lights. Every other rule applies.
+pub restricted fn Panel.fire_despite_failed_test(edit self, cue: CueId, at: Duration)
+    fails Refusal {
+  weakens "A cue whose continuity test failed is fired, so it may light late or not at all."
+
+  claim succeeds
+    == ((old self).interlocks_are_closed(cue.rail, at)
+      and (old self).cue_state(cue) is some(:passed | :failed))
+  claim if succeeds { @has_fired(cue) } else { @rails == old @rails }
+  claim every other: CueId {
+    other == cue or @cue_state(other) == (old self).cue_state(other)
+  }
+
+  @advance_time(at)
+  if @fire_refusal(cue, at) is some(reason) and reason != :continuity_failed { fail reason }
   @rails[cue.rail].mark_fired(cue.position)
 }
 

@@ -238,3 +238,26 @@ test "a rail ends as fired with its last cue, even if that's in a later arming" 
   panel.remove_key(8s)
   expect panel.rail_state(0) == :fired
 }
+
+test "the marked function fires a cue that failed its test, once" {
+  with_cue_ready((edit panel) => {
+    panel.record_test(second_cue, :failed, 10s)
+    panel.fire_despite_failed_test(second_cue, 11s)
+    expect panel.cue_state(second_cue) == :fired
+    expect panel.fire_despite_failed_test(second_cue, 11s) fails :already_fired
+  })
+}
+
+test "the marked function waives no other rule" {
+  with_cue_ready((edit panel) => {
+    expect panel.fire_despite_failed_test(second_cue, 10s) fails :untested
+    panel.record_test(second_cue, :failed, 10s)
+    expect panel.fire_despite_failed_test(second_cue, 12s) fails :no_recent_press
+    expect panel.fire_despite_failed_test(second_cue, 11s) fails :out_of_order
+    panel.press_dead_man(13s)
+    panel.remove_key(13s)
+    expect panel.fire_despite_failed_test(second_cue, 13s) fails :key_off
+    panel.turn_key_on(13s)
+    expect panel.fire_despite_failed_test(second_cue, 13s) fails :not_armed
+  })
+}

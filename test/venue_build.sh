@@ -1,0 +1,58 @@
+#!/bin/sh
+# Adds the package to a venue's project, and checks which of its programs can be built.
+set -e
+
+work=$(mktemp -d)
+trap 'rm -rf "$work"' EXIT
+mkdir -p "$work/package" "$work/venue/src"
+cp ./*.stet "$work/package"
+cp package.stet "$work/venue"
+cd "$work/venue"
+stet add ../package pyro/firing_panel > /dev/null
+cp package.stet ../unlimited.stet
+
+# Writes a program that arms a rail, fails its cue's test and then runs the given lines.
+program() {
+  cat > src/main.stet <<END
+import pyro/firing_panel { CueId, IgniterClass, Microamps, Panel }
+
+fn main() {
+  cue = CueId { rail: 0, position: 0 }
+  var panel = Panel.new(1, [[IgniterClass.new(Microamps(200_000))]])
+  panel.turn_key_on(0s)
+  panel.press_dead_man(0s)
+  armed = panel.arm(0, 0s)
+  panel.record_test(cue, :failed, 0s) catch e { panic("{e}") }
+$(printf '  %s\n' "$@")
+  Console.print("{panel.rail_state(0) else panic("no rail")}")
+}
+END
+}
+
+prints() {
+  stet build > build.log 2>&1 || { cat build.log; exit 1; }
+  output=$(tmp/main)
+  [ "$output" = "$1" ] || { echo "expected $1, and got $output"; exit 1; }
+}
+
+is_rejected_as() {
+  if stet build > build.log 2>&1; then echo "built, despite $1"; exit 1; fi
+  grep -q "error: $1:" build.log || { cat build.log; exit 1; }
+}
+
+disarm='panel.disarm(take armed, 1s)'
+fire='panel.fire(cue, 1s) catch _ {}'
+fire_anyway='panel.fire_despite_failed_test(cue, 1s) catch _ {}'
+
+echo "with no ban, the marked function fires a failed cue"
+program "$fire_anyway" "$disarm"
+prints fired
+
+for banned in pyro/firing_panel.Panel.fire_despite_failed_test 'other opt-outs'; do
+  echo "a ban on $banned rejects that program, and allows ordinary firing"
+  { cat ../unlimited.stet; printf 'limits\n  nobody may use %s\n' "$banned"; } > package.stet
+  program "$fire_anyway" "$disarm"
+  is_rejected_as over-limits
+  program "$fire" "$disarm"
+  prints disarmed
+done
