@@ -56,3 +56,24 @@ for banned in pyro/firing_panel.Panel.fire_despite_failed_test 'other opt-outs';
   program "$fire" "$disarm"
   prints disarmed
 done
+
+echo "an armed rail can't be forgotten"
+program "$fire"
+is_rejected_as not-finished
+
+echo "nor on one branch"
+program "if panel.fireable_cues(1s).is_empty() { return }" "$disarm"
+is_rejected_as not-finished
+
+echo "nor when a refusal leaves the function"
+program "panel.fire(cue, 1s)" "$disarm"
+is_rejected_as not-finished
+
+echo "an armed rail can't be handed to another panel"
+program "var other = Panel.new(2, [[]])" "other.disarm(take armed, 1s)"
+is_rejected_as unproved
+grep -q can_take_back build.log
+
+echo "a panel can't be copied"
+program "var spare = copy panel" "spare.remove_key(1s)" "$disarm"
+is_rejected_as unmet-trait
