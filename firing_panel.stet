@@ -47,8 +47,35 @@ pub unique type Panel {
   // No rail is armed without the key.
   claim @is_key_on or every rail in @rails { rail.state != :armed }
 
+  // The key, the dead-man switch and the arming each change only by their own reports.
+  claim every pub method except [turn_key_on, remove_key] { @is_key_on == old @is_key_on }
+  claim every pub method except [press_dead_man] { @last_press == old @last_press }
+  claim every pub method except [arm] {
+    every rail: Int {
+      if @rail_state(rail) == :armed { (old self).rail_state(rail) == :armed }
+    }
+  }
+
+  // Time never goes back.
+  claim every pub method {
+    if old @latest_time is some(before) { @has_reached(before) }
+  }
+
   // No press is in the future, where it would stay fresh for too long.
-  claim if @last_press is some(press) { @latest_time is some(latest) and press <= latest }
+  claim if @last_press is some(press) { @has_reached(press) }
+
+  // A rail is fired exactly when it has cues and they've all been fired.
+  claim every rail in @rails {
+    (rail.state == :fired)
+      == (rail.cues.size > 0 and every cue in rail.cues { cue.state == :fired })
+  }
+
+  // A cue gets a test result only by being tested.
+  claim every pub method except [record_test] {
+    every cue: CueId {
+      if @cue_state(cue) is some(:passed | :failed) { @cue_state(cue) == (old self).cue_state(cue) }
+    }
+  }
 
   // Nothing else fires a cue, or forgets that one was fired.
   claim every pub method except [fire, fire_despite_failed_test] {
@@ -83,6 +110,10 @@ pub unique type ArmedRail { pub readonly panel_id: Int, pub readonly rail: Size 
 pub fn Panel.new(id: Int, rails: [List<IgniterClass>]) -> Panel {
   claim result.id == id and not result.is_key_on
   claim result.last_press is none and result.latest_time is none
+  claim every cue: CueId {
+    if result.has_cue(cue) { result.cue_state(cue) == :untested }
+  }
+
   claim every cue: CueId {
     result.igniter_class(cue) == rails.get(cue.rail)?.get(cue.position)
   }
@@ -160,8 +191,21 @@ pub fn Panel.remove_key(edit self, at: Duration) {
 // Reports that a rail's arm switch was turned on. Its cues have to be tested anew, since they may
 // have been rewired while it was disarmed.
 pub fn Panel.arm(edit self, rail: Int, at: Duration) -> ArmedRail fails Refusal {
-  claim if succeeds { old @is_key_on and @rail_state(rail) == :armed }
+  claim succeeds == (old self).may_arm(rail, at)
+  claim if succeeds { @rail_state(rail) == :armed }
   claim if succeeds { result.rail == rail and @can_take_back(result) }
+  claim every other: Int {
+    other == rail or @rail_state(other) == (old self).rail_state(other)
+  }
+
+  claim every cue: CueId {
+    if succeeds and cue.rail == rail and @has_cue(cue) {
+      @cue_state(cue) is some(:untested | :fired)
+    } else {
+      @cue_state(cue) == (old self).cue_state(cue)
+    }
+  }
+
   claim if fails { @rails == old @rails }
 
   @advance_time(at)
@@ -355,6 +399,17 @@ fn Rail.mark_fired(edit self, position: Size) {
 // The claims above are written in terms of these definitions, which are never compiled.
 
 pub spec fn Panel.has_cue(self, cue: CueId) -> Bool { @cue_state(cue) is not none }
+
+pub spec fn Panel.has_reached(self, time: Duration) -> Bool {
+  @latest_time is some(latest) and latest >= time
+}
+
+pub spec fn Panel.may_arm(self, rail: Int, now: Duration) -> Bool {
+  @is_key_on
+    and @rail_state(rail) == :disarmed
+    and not @rails[rail].is_switch_on
+    and not @is_out_of_order(now)
+}
 
 pub spec fn Panel.has_fired(self, cue: CueId) -> Bool { @cue_state(cue) == :fired }
 
