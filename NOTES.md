@@ -11,7 +11,8 @@ SPEC.md leaves these open. Each answer is the one that seemed safer, and is the 
 - **May a cue that was never tested fire?** No, not even through the marked function.
 - **May a cue that didn't light be fired again?** No. A cue fires once.
 - **What if a report's time is earlier than one before it?** It's refused, unless it removes the
-  key or disarms a rail. So one time far in the future stops the panel until the clock reaches it.
+  key, disarms a rail or fails a test. So one time far in the future stops the panel until the
+  clock reaches it.
 
 ## Rules that must always hold
 1. Testing a cue never lights it: the test current is below its igniter class's no-fire current.

@@ -286,9 +286,11 @@ pub fn Panel.test_current(self, cue: CueId) -> Microamps fails Refusal {
   }
 }
 
-// Reports the result of a cue's continuity test.
+// Reports the result of a cue's continuity test. A failure counts whatever its time, since refusing
+// a late one would leave the cue free to fire on an earlier pass.
 pub fn Panel.record_test(edit self, cue: CueId, outcome: Continuity, at: Duration) fails Refusal {
-  claim succeeds == ((old self).is_testable(cue) and not (old self).is_out_of_order(at))
+  claim succeeds
+    == ((old self).is_testable(cue) and (outcome == :failed or not (old self).is_out_of_order(at)))
   claim if fails { @rails == old @rails }
   claim if succeeds {
     @cue_state(cue) == if outcome == :passed { :passed } else { :failed }
@@ -299,7 +301,7 @@ pub fn Panel.record_test(edit self, cue: CueId, outcome: Continuity, at: Duratio
   }
 
   @advance_time(at)
-  if @is_out_of_order(at) { fail :out_of_order }
+  if outcome == :passed and @is_out_of_order(at) { fail :out_of_order }
   _ = @test_current(cue)
   @rails[cue.rail].cues[cue.position].state = match outcome {
     :passed => :passed

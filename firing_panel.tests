@@ -261,3 +261,12 @@ test "the marked function waives no other rule" {
     expect panel.fire_despite_failed_test(second_cue, 13s) fails :not_armed
   })
 }
+
+test "a failure that's reported late still counts, and a late pass doesn't" {
+  with_cue_ready((edit panel) => {
+    panel.record_test(first_cue, :failed, 9s)
+    expect panel.fire(first_cue, 10s) fails :continuity_failed
+    expect panel.record_test(second_cue, :passed, 9s) fails :out_of_order
+    expect panel.fire(second_cue, 10s) fails :untested
+  })
+}
