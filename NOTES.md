@@ -24,3 +24,17 @@ SPEC.md leaves these open. Each answer is the one that seemed safer, and is the 
 5. An armed rail ends as fired or disarmed. It's never forgotten.
 6. No step is skipped or repeated: a rail is armed only with the key on, a cue is tested only on an
    armed rail, and it fires only after its test, and only once.
+
+## Other rules
+- Turning the key off counts as removing it.
+- After the key is removed, an arm switch has to be turned off before it can arm its rail again.
+- A rail stops being armed as its last cue fires, and can't be armed again.
+- A rail with no cues can be armed, and ends as disarmed.
+- A rail's test results can still be read once it's disarmed. Arming it clears them.
+- A cue that passed may be tested again, and may then fail.
+- A dead-man press counts even if it came before the key or the arming. One press covers any number
+  of cues, and releasing the switch isn't reported.
+- A refused report still moves the panel's time forward, so a stale press can't be used by giving an
+  earlier time. Reports may share a time, and are taken in the order they're made.
+- An igniter class is refused if its no-fire current is under 5 microamps, which leaves no current
+  to test with.

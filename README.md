@@ -1,3 +1,84 @@
 # firing_panel
 
 The interlock rules of a fireworks firing panel, as a Stet package: key, arm, continuity test, fire.
+You report what the operator does, and when. It says which cues may be tested, at what current, and
+which may fire. It reads no clock and drives no hardware, so firmware and simulators can share it.
+
+Add it to your project, where DIR is this folder:
+
+    stet add DIR pyro/firing_panel
+
+```stet
+import pyro/firing_panel { CueId, IgniterClass, Microamps, Panel }
+
+fn test_and_fire(edit panel: Panel, cue: CueId) {
+  current = panel.test_current(cue)
+  Console.print("testing at {Int(current)} microamps")
+  panel.record_test(cue, :passed, 2s)  // Report what your test circuit found.
+
+  panel.press_dead_man(3s)
+  panel.fire(cue, 4s)
+  Console.print("fire")  // Send the firing current only once `fire` has succeeded.
+}
+
+fn main() {
+  e_match = IgniterClass.new(Microamps(200_000))  // Its no-fire current, from its data sheet.
+  var panel = Panel.new(1, [[e_match]])  // Panel 1 has one rail, with one cue.
+
+  panel.turn_key_on(0s)
+  armed = panel.arm(0, 1s)
+  test_and_fire(edit panel, CueId { rail: 0, position: 0 }) catch reason {
+    Console.print("refused: {reason}")
+  }
+
+  panel.disarm(take armed, 5s)  // The program doesn't compile if any path skips this.
+}
+```
+
+demo/main.stet is an event loop with several rails. Run it with `stet run demo/main.stet`.
+
+## Calls
+A time is a Duration since any start that you choose, on a clock that doesn't go back or wrap. Rails
+and cues count from 0. A call that's refused fails with a `Refusal`, which prints as a sentence.
+
+| Call | What it does |
+|-|-|
+| `turn_key_on(at)` | Lets rails be armed. |
+| `remove_key(at)` | Disarms every rail. It's never refused. |
+| `arm(rail, at)` | Arms a rail, and returns an `ArmedRail` that you have to hand back. |
+| `disarm(take armed, at)` | Turns the arm switch off. The rail ends as fired if all its cues were, and otherwise as disarmed. |
+| `testable_cues()`, `test_current(cue)` | Say which cues may be tested, and at what current: a fifth of the no-fire current, up to 50 mA. |
+| `record_test(cue, outcome, at)` | Records `:passed` or `:failed`. A failure stands until the rail is armed again. |
+| `press_dead_man(at)` | Allows firing for the next 2000 ms. While the switch is held, keep reporting it. |
+| `fireable_cues(now)`, `fire_refusal(cue, now)` | Say which cues may fire now, or why one may not. |
+| `fire(cue, at)` | Records a cue that passed its test as fired. |
+| `fire_despite_failed_test(cue, at)` | The same, and also accepts a cue that failed its test. |
+| `cues()`, `rail_state(rail)`, `cue_state(cue)`, `igniter_class(cue)` | Read the panel, for a display. |
+
+## Forbidding cues that failed their test
+`fire_despite_failed_test` is the marked function. With these lines in a venue's package.stet, a
+program that calls it doesn't build:
+
+    limits
+      nobody may use pyro/firing_panel.Panel.fire_despite_failed_test
+
+## What's proved
+These hold for the reports and times that you give. The package can't tell if they're true.
+- A cue's test current is above zero and below the no-fire current of the class that it was given.
+- A cue fires only while the key is on, its rail is armed and the last dead-man press is under
+  2000 ms old. It fires only if it was tested since its rail was armed, and only once.
+- Removing the key disarms every rail. Only `arm` arms one, and only with the key on.
+- A cue that has failed a test since its rail was armed fires only through the marked function.
+- The lists of cues that may be tested and fired have just the cues that the rules allow, and `fire`
+  accepts each cue that's listed for that time.
+- `disarm` leaves its rail fired or disarmed, and a rail is fired only if all its cues are.
+- Nothing in the package panics, if each `ArmedRail` goes back to the panel that it came from.
+
+The compiler checks that each `ArmedRail` is handed back on every path, though a panic in your own
+code skips that. `disarm` panics on one whose panel has another id, unless the compiler catches it
+first. Panels with the same id can't be told apart, so give each its own.
+
+These are only tested: that every report moves the panel's time forward, that disarming one rail
+leaves the others armed, that the arm switch has to be turned off between armings, which reason a
+refusal gives, the order of the lists, and that a venue's ban stops a build. Generated sequences of
+reports are also compared with a separate model.
