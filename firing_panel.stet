@@ -133,8 +133,6 @@ pub fn Panel.cues(self) -> List<CueId> {
 
   var cues = List<CueId>()
   for rail in 0..@rails.size {
-    invariant every cue: CueId { cues.has(cue) == (cue.rail < rail and @has_cue(cue)) }
-
     for position in 0..@rails[rail].cues.size {
       invariant every cue: CueId {
         cues.has(cue)
