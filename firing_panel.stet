@@ -257,7 +257,8 @@ fn Rail.disarm(edit self) {
 pub fn Panel.testable_cues(self) -> List<CueTest> {
   // No test in the list can light its igniter.
   claim every allowed in result {
-    @igniter_class(allowed.cue) is some(class) and Int(allowed.current) < Int(class.no_fire_current)
+    @igniter_class(allowed.cue) is some(class)
+      and 0 < Int(allowed.current) < Int(class.no_fire_current)
   }
 
   claim every allowed in result { @is_testable(allowed.cue) }
