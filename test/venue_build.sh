@@ -77,3 +77,31 @@ grep -q can_take_back build.log
 echo "a panel can't be copied"
 program "var spare = copy panel" "spare.remove_key(1s)" "$disarm"
 is_rejected_as unmet-trait
+
+for change in 'rail = 1' 'panel_id = 2'; do
+  echo "an armed rail can't be relabeled, by $change"
+  program "var relabeled = take armed" "relabeled.$change" "panel.disarm(take relabeled, 1s)"
+  is_rejected_as private-field
+done
+
+echo "an armed rail can't be forged"
+program "panel.disarm(firing_panel.ArmedRail { panel_id: 1, rail: 0 }, 1s)" "$disarm"
+is_rejected_as private-field
+
+echo "nor copied"
+program "panel.disarm(copy armed, 1s)" "$disarm"
+is_rejected_as unmet-trait
+
+echo "nor taken apart in place of disarming"
+program "firing_panel.ArmedRail { rail, .. } = take armed" 'Console.print("{rail}")'
+is_rejected_as not-yours
+
+for change in 'id = 2' 'is_key_on = true' 'last_press = 1s' 'latest_time = none' 'rails.clear()'; do
+  echo "a panel can't be changed except by a report, as by $change"
+  program "panel.$change" "$disarm"
+  is_rejected_as private-field
+done
+
+echo "an igniter class can't be changed"
+program "$disarm" "var class = IgniterClass.new(Microamps(5))" "class.no_fire_current = Microamps(9)"
+is_rejected_as private-field
