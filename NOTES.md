@@ -28,6 +28,9 @@ SPEC.md leaves these open. Each answer is the one that seemed safer, and is the 
 ## Other rules
 - Turning the key off counts as removing it.
 - After the key is removed, an arm switch has to be turned off before it can arm its rail again.
+- A panel takes back an `ArmedRail` only if it has that panel's id and that rail's switch is on.
+  Anything else stops the program. Panels that share an id can swap theirs for the same rail:
+  `disarm` acts on the panel that it's called on.
 - A rail stops being armed as its last cue fires, and can't be armed again.
 - A rail with no cues can be armed, and ends as disarmed.
 - A rail's test results can still be read once it's disarmed. Arming it clears them.

@@ -75,8 +75,9 @@ These hold for the reports and times that you give. The package can't tell if th
 - Nothing in the package panics, if each `ArmedRail` goes back to the panel that it came from.
 
 The compiler checks that each `ArmedRail` is handed back on every path, though a panic in your own
-code skips that. `disarm` panics on one whose panel has another id, unless the compiler catches it
-first. Panels with the same id can't be told apart, so give each its own.
+code skips that. `disarm` panics on one from a panel with another id, or for a rail whose switch is
+off on this panel, unless the compiler catches it first. `can_take_back(armed)` says if it would.
+Two panels with the same id and the same rail armed can swap theirs, and each still has to get one.
 
 These are only tested: that every report moves the panel's time forward, that disarming one rail
 leaves the others armed, that the arm switch has to be turned off between armings, which reason a

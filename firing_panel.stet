@@ -56,6 +56,14 @@ pub unique type Panel {
     }
   }
 
+  // Only `arm` turns a switch on, as it gives out an ArmedRail, and only `disarm` turns one off, as
+  // it takes one back. So there's an ArmedRail for each switch that's on.
+  claim every pub method except [arm, disarm] {
+    every rail: Int { @is_switch_on(rail) == (old self).is_switch_on(rail) }
+  }
+
+  claim every pub method { @id == old @id }
+
   // Time never goes back.
   claim every pub method {
     if old @latest_time is some(before) { @has_reached(before) }
@@ -110,6 +118,7 @@ pub unique type ArmedRail { pub readonly panel_id: Int, pub readonly rail: Size 
 pub fn Panel.new(id: Int, rails: [List<IgniterClass>]) -> Panel {
   claim result.id == id and not result.is_key_on
   claim result.last_press is none and result.latest_time is none
+  claim every rail: Int { not result.is_switch_on(rail) }
   claim every cue: CueId {
     if result.has_cue(cue) { result.cue_state(cue) == :untested }
   }
@@ -193,6 +202,10 @@ pub fn Panel.arm(edit self, rail: Int, at: Duration) -> ArmedRail fails Refusal 
   claim if succeeds { @rail_state(rail) == :armed }
   claim if succeeds { result.rail == rail and @can_take_back(result) }
   claim every other: Int {
+    @is_switch_on(other) == ((succeeds and other == rail) or (old self).is_switch_on(other))
+  }
+
+  claim every other: Int {
     other == rail or @rail_state(other) == (old self).rail_state(other)
   }
 
@@ -225,6 +238,13 @@ fn Panel.arm_refusal(self, position: Int, at: Duration) -> Refusal? {
 pub fn Panel.disarm(edit self, take armed: ArmedRail, at: Duration) {
   // Accepting another panel's would leave that panel's rail armed, and forgotten.
   require @can_take_back(armed)
+
+  // Each ArmedRail that's used up turns exactly one switch off.
+  claim (old self).is_switch_on(old armed.rail) and not @is_switch_on(old armed.rail)
+  claim every other: Int {
+    @is_switch_on(other) == (other != old armed.rail and (old self).is_switch_on(other))
+  }
+
   claim @rail_state(old armed.rail)
     == if (old self).rail_state(old armed.rail) == :fired { :fired } else { :disarmed }
 
@@ -234,9 +254,12 @@ pub fn Panel.disarm(edit self, take armed: ArmedRail, at: Duration) {
   @rails[rail].is_switch_on = false
 }
 
-// Whether an ArmedRail is from this panel.
+// Whether `disarm` accepts an ArmedRail: it has this panel's id, and that rail's switch is on here.
+// Panels that share an id can swap theirs for the same rail, but then each still has to get one.
 pub fn Panel.can_take_back(self, armed: ArmedRail) -> Bool {
-  armed.panel_id == @id and armed.rail < @rails.size
+  claim result == (armed.panel_id == @id and @is_switch_on(armed.rail))
+
+  armed.panel_id == @id and @rails.get(armed.rail) is some(rail) and rail.is_switch_on
 }
 
 fn Rail.arm(edit self) {
@@ -405,10 +428,14 @@ pub spec fn Panel.has_reached(self, time: Duration) -> Bool {
   @latest_time is some(latest) and latest >= time
 }
 
+pub spec fn Panel.is_switch_on(self, rail: Int) -> Bool {
+  0 <= rail < @rails.size and @rails[rail].is_switch_on
+}
+
 pub spec fn Panel.may_arm(self, rail: Int, now: Duration) -> Bool {
   @is_key_on
     and @rail_state(rail) == :disarmed
-    and not @rails[rail].is_switch_on
+    and not @is_switch_on(rail)
     and not @is_out_of_order(now)
 }
 

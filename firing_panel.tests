@@ -72,8 +72,35 @@ test "a late report can make the panel safe, and can't make it live" {
 test "a panel doesn't take another's armed rail" {
   var panel = panel_with_key_on()
   armed = panel.arm(0, 1s)
-  expect not new_panel(id: 2).can_take_back(armed)
+  var other = new_panel(id: 2)
+  expect not other.can_take_back(armed)
+  allowed(() => other.turn_key_on(1s))
+  same_rail = allowed(() => other.arm(0, 1s))
+  expect not other.can_take_back(armed)
+  other.disarm(take same_rail, 2s)
   panel.disarm(take armed, 2s)
+}
+
+test "a panel with the same id doesn't take an armed rail whose switch it has off" {
+  var panel = panel_with_key_on(), twin = panel_with_key_on()
+  armed = panel.arm(0, 1s)
+  expect not twin.can_take_back(armed)
+  other_rail = allowed(() => twin.arm(1, 1s))
+  expect not twin.can_take_back(armed)
+  twin.disarm(take other_rail, 2s)
+  panel.disarm(take armed, 2s)
+}
+
+test "panels with the same id that swap their armed rails both end disarmed" {
+  var panel = panel_with_key_on(), twin = panel_with_key_on()
+  from_panel = panel.arm(0, 1s)
+  from_twin = allowed(() => twin.arm(0, 1s))
+  twin.disarm(take from_panel, 2s)
+
+  // The one that's left can only go to the panel that's still armed.
+  expect not twin.can_take_back(from_twin)
+  panel.disarm(take from_twin, 3s)
+  expect panel.rail_state(0) == :disarmed and twin.rail_state(0) == :disarmed
 }
 
 const first_cue = CueId { rail: 0, position: 0 }

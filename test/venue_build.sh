@@ -29,8 +29,12 @@ $(printf '  %s\n' "$@")
 END
 }
 
-prints() {
+builds() {
   stet build > build.log 2>&1 || { cat build.log; exit 1; }
+}
+
+prints() {
+  builds
   output=$(tmp/main)
   [ "$output" = "$1" ] || { echo "expected $1, and got $output"; exit 1; }
 }
@@ -73,6 +77,12 @@ echo "an armed rail can't be handed to another panel"
 program "var other = Panel.new(2, [[]])" "other.disarm(take armed, 1s)"
 is_rejected_as unproved
 grep -q can_take_back build.log
+
+echo "nor to one with the same id, which stops the program"
+program "var twin = Panel.new(1, [[]])" "twin.disarm(take armed, 1s)"
+builds
+if tmp/main > run.log 2>&1; then echo "ran to its end, with the rail armed"; exit 1; fi
+grep -q "^stopped: Requires" run.log || { cat run.log; exit 1; }
 
 echo "a panel can't be copied"
 program "var spare = copy panel" "spare.remove_key(1s)" "$disarm"
