@@ -56,11 +56,16 @@ and cues count from 0. A call that's refused fails with a `Refusal`, which print
 | `cues()`, `rail_state(rail)`, `cue_state(cue)`, `igniter_class(cue)` | Read the panel, for a display. |
 
 ## Forbidding cues that failed their test
-`fire_despite_failed_test` is the marked function. With these lines in a venue's package.stet, a
-program that calls it doesn't build:
+`fire_despite_failed_test` is the marked function. To forbid it, add this line to the `limits`
+block in the venue's package.stet. A program that calls it then doesn't build.
 
-    limits
       nobody may use pyro/firing_panel.Panel.fire_despite_failed_test
+
+- A program can have only one block, so don't start a second. If package.stet has none, put a line
+  that says `limits` above the ban.
+- The ban covers only the programs that its block does. `stet new` writes `limits src/main.stet`,
+  which leaves out any other program in the project. Shorten that to `limits` to cover them all, or
+  give each program a block with the ban in it.
 
 ## What's proved
 These hold for the reports and times that you give. The package can't tell if they're true.

@@ -2,14 +2,15 @@
 # Adds the package to a venue's project, and checks which of its programs can be built.
 set -e
 
+readme=$PWD/README.md
 work=$(mktemp -d)
 trap 'rm -rf "$work"' EXIT
-mkdir -p "$work/package" "$work/venue/src"
+mkdir "$work/package"
 cp ./*.stet "$work/package"
-cp package.stet "$work/venue"
+stet new "$work/venue" tool empty > /dev/null
 cd "$work/venue"
 stet add ../package pyro/firing_panel > /dev/null
-cp package.stet ../unlimited.stet
+cp package.stet ../starter.stet
 
 # Writes a program that arms a rail, fails its cue's test and then runs the given lines.
 program() {
@@ -39,8 +40,9 @@ prints() {
   [ "$output" = "$1" ] || { echo "expected $1, and got $output"; exit 1; }
 }
 
+# Takes the error's code, and then the file to build if it isn't the main program.
 is_rejected_as() {
-  if stet build > build.log 2>&1; then echo "built, despite $1"; exit 1; fi
+  if stet build $2 > build.log 2>&1; then echo "built, despite $1"; exit 1; fi
   grep -q "error: $1:" build.log || { cat build.log; exit 1; }
 }
 
@@ -52,14 +54,48 @@ echo "with no ban, the marked function fires a failed cue"
 program "$fire_anyway" "$disarm"
 prints fired
 
-for banned in pyro/firing_panel.Panel.fire_despite_failed_test 'other opt-outs'; do
-  echo "a ban on $banned rejects that program, and allows ordinary firing"
-  { cat ../unlimited.stet; printf 'limits\n  nobody may use %s\n' "$banned"; } > package.stet
+# Checks that package.stet's ban rejects the marked function, and nothing else.
+ban_works() {
   program "$fire_anyway" "$disarm"
   is_rejected_as over-limits
+  grep -q "error: .*Panel.fire_despite_failed_test" build.log || { cat build.log; exit 1; }
   program "$fire" "$disarm"
   prints disarmed
-done
+}
+
+# Writes the starter's package.stet, with the given lines in place of its block's first line.
+limits() {
+  lines=$(printf '%s\n' "$@") awk '/^limits/ { $0 = ENVIRON["lines"] } 1' ../starter.stet > package.stet
+}
+
+ban=$(sed -n 's/^ *\(nobody may use .*\)/  \1/p' "$readme")
+
+echo "the README's ban works in the block that stet new wrote"
+limits "limits src/main.stet" "$ban"
+ban_works
+
+echo "so does a ban on all opt-outs"
+limits "limits src/main.stet" "  nobody may use other opt-outs"
+ban_works
+
+echo "the README's ban works in a project that had no block"
+{ grep -E '^(stet|package) ' ../starter.stet; printf 'limits\n%s\n' "$ban"; } > package.stet
+ban_works
+
+echo "in a block with no path, it covers a second program"
+limits "limits" "$ban"
+mkdir src/second
+program "$fire_anyway" "$disarm"
+mv src/main.stet src/second
+program "$fire" "$disarm"
+is_rejected_as over-limits src/second/main.stet
+grep -q "second/main uses pyro/firing_panel.Panel.fire_despite_failed_test" build.log
+rm -r src/second
+
+echo "the README's example runs under the ban, and is proved not to panic"
+{ echo "must not panic"; sed -n '/^```stet$/,/^```$/{/^```/!p;}' "$readme"; } > src/main.stet
+stet prove > prove.log 2>&1 || { cat prove.log; exit 1; }
+prints "$(printf 'testing at 40000 microamps\nfire')"
 
 echo "an armed rail can't be forgotten"
 program "$fire"
