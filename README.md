@@ -72,6 +72,8 @@ These hold for the reports and times that you give. The package can't tell if th
 - A cue's test current is above zero and below the no-fire current of the class that it was given.
 - A cue fires only while the key is on, its rail is armed and the last dead-man press is under
   2000 ms old. It fires only if it was tested since its rail was armed, and only once.
+- Every report moves the panel's time up to its own, even if it's refused, and nothing moves it back.
+  So once a report is dated 2000 ms after the last press, nothing fires until the next press.
 - Removing the key disarms every rail. Only `arm` arms one, and only with the key on.
 - A cue that has failed a test since its rail was armed fires only through the marked function.
 - The lists of cues that may be tested and fired have just the cues that the rules allow, and `fire`
@@ -84,7 +86,7 @@ code skips that. `disarm` panics on one from a panel with another id, or for a r
 off on this panel, unless the compiler catches it first. `can_take_back(armed)` says if it would.
 Two panels with the same id and the same rail armed can swap theirs, and each still has to get one.
 
-These are only tested: that every report moves the panel's time forward, that disarming one rail
+These are only tested: that disarming one rail
 leaves the others armed, that the arm switch has to be turned off between armings, which reason a
 refusal gives, the order of the lists, and that a venue's ban stops a build. Generated sequences of
 reports are also compared with a separate model.

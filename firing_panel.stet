@@ -174,8 +174,9 @@ fn Panel.advance_time(edit self, at: Duration) {
 // The key
 
 pub fn Panel.turn_key_on(edit self, at: Duration) fails Refusal {
-  claim fails == (old self).is_out_of_order(at)
+  claim fails == (old self).is_late(at)
   claim @is_key_on == (succeeds or old @is_key_on)
+  claim @latest_time == (old self).time_after(at)
   claim @rails == old @rails
 
   @advance_time(at)
@@ -187,6 +188,7 @@ pub fn Panel.turn_key_on(edit self, at: Duration) fails Refusal {
 pub fn Panel.remove_key(edit self, at: Duration) {
   claim not @is_key_on
   claim every rail: Int { @rail_state(rail) != :armed }
+  claim @latest_time == (old self).time_after(at)
 
   @advance_time(at)
   for edit rail in @rails { rail.disarm() }
@@ -218,6 +220,7 @@ pub fn Panel.arm(edit self, rail: Int, at: Duration) -> ArmedRail fails Refusal 
   }
 
   claim if fails { @rails == old @rails }
+  claim @latest_time == (old self).time_after(at)
 
   @advance_time(at)
   if @arm_refusal(rail, at) is some(reason) { fail reason }
@@ -247,6 +250,7 @@ pub fn Panel.disarm(edit self, take armed: ArmedRail, at: Duration) {
 
   claim @rail_state(old armed.rail)
     == if (old self).rail_state(old armed.rail) == :fired { :fired } else { :disarmed }
+  claim @latest_time == (old self).time_after(at)
 
   ArmedRail { rail, .. } = take armed
   @advance_time(at)
@@ -312,8 +316,9 @@ pub fn Panel.test_current(self, cue: CueId) -> Microamps fails Refusal {
 // a late one would leave the cue free to fire on an earlier pass.
 pub fn Panel.record_test(edit self, cue: CueId, outcome: Continuity, at: Duration) fails Refusal {
   claim succeeds
-    == ((old self).is_testable(cue) and (outcome == :failed or not (old self).is_out_of_order(at)))
+    == ((old self).is_testable(cue) and (outcome == :failed or not (old self).is_late(at)))
   claim if fails { @rails == old @rails }
+  claim @latest_time == (old self).time_after(at)
   claim if succeeds {
     @cue_state(cue) == if outcome == :passed { :passed } else { :failed }
   }
@@ -343,8 +348,9 @@ fn Panel.live_cue(self, cue: CueId) -> Cue fails Refusal {
 
 // Reports a press of the dead-man switch. While it's held down, keep reporting it.
 pub fn Panel.press_dead_man(edit self, at: Duration) fails Refusal {
-  claim fails == (old self).is_out_of_order(at)
+  claim fails == (old self).is_late(at)
   claim @last_press == if succeeds { some(at) } else { old @last_press }
+  claim @latest_time == (old self).time_after(at)
   claim @rails == old @rails
 
   @advance_time(at)
@@ -381,6 +387,7 @@ pub fn Panel.fire_refusal(self, cue: CueId, now: Duration) -> Refusal? {
 pub fn Panel.fire(edit self, cue: CueId, at: Duration) fails Refusal {
   claim succeeds == (old self).may_fire(cue, at)
   claim if succeeds { @has_fired(cue) } else { @rails == old @rails }
+  claim @latest_time == (old self).time_after(at)
   claim every other: CueId {
     other == cue or @cue_state(other) == (old self).cue_state(other)
   }
@@ -400,6 +407,7 @@ pub restricted fn Panel.fire_despite_failed_test(edit self, cue: CueId, at: Dura
     == ((old self).interlocks_are_closed(cue.rail, at)
       and (old self).cue_state(cue) is some(:passed | :failed))
   claim if succeeds { @has_fired(cue) } else { @rails == old @rails }
+  claim @latest_time == (old self).time_after(at)
   claim every other: CueId {
     other == cue or @cue_state(other) == (old self).cue_state(other)
   }
@@ -428,15 +436,19 @@ pub spec fn Panel.has_reached(self, time: Duration) -> Bool {
   @latest_time is some(latest) and latest >= time
 }
 
+pub spec fn Panel.is_late(self, time: Duration) -> Bool {
+  @latest_time is some(latest) and latest > time
+}
+
+// The panel's time after a report, whether that's accepted or refused.
+pub spec fn Panel.time_after(self, at: Duration) -> Duration { max(at, @latest_time else at) }
+
 pub spec fn Panel.is_switch_on(self, rail: Int) -> Bool {
   0 <= rail < @rails.size and @rails[rail].is_switch_on
 }
 
 pub spec fn Panel.may_arm(self, rail: Int, now: Duration) -> Bool {
-  @is_key_on
-    and @rail_state(rail) == :disarmed
-    and not @is_switch_on(rail)
-    and not @is_out_of_order(now)
+  @is_key_on and @rail_state(rail) == :disarmed and not @is_switch_on(rail) and not @is_late(now)
 }
 
 pub spec fn Panel.has_fired(self, cue: CueId) -> Bool { @cue_state(cue) == :fired }
