@@ -79,6 +79,9 @@ These hold for the reports and times that you give. The package can't tell if th
 - The lists of cues that may be tested and fired have just the cues that the rules allow, and `fire`
   accepts each cue that's listed for that time.
 - `disarm` leaves its rail fired or disarmed, and a rail is fired only if all its cues are.
+- A report about one rail or cue leaves the other rails and cues as they were. An armed rail stays
+  armed until it's disarmed, the key is removed or its last cue fires. Only arming clears a test
+  result, and a refused report changes nothing but the time.
 - Nothing in the package panics, if each `ArmedRail` goes back to the panel that it came from.
 
 The compiler checks that each `ArmedRail` is handed back on every path, though a panic in your own
@@ -86,7 +89,6 @@ code skips that. `disarm` panics on one from a panel with another id, or for a r
 off on this panel, unless the compiler catches it first. `can_take_back(armed)` says if it would.
 Two panels with the same id and the same rail armed can swap theirs, and each still has to get one.
 
-These are only tested: that disarming one rail
-leaves the others armed, that the arm switch has to be turned off between armings, which reason a
+These are only tested: that the arm switch has to be turned off between armings, which reason a
 refusal gives, the order of the lists, and that a venue's ban stops a build. Generated sequences of
 reports are also compared with a separate model.

@@ -56,6 +56,15 @@ pub unique type Panel {
     }
   }
 
+  // Nothing else disarms a rail, or clears a test result.
+  claim every pub method except [arm, disarm, remove_key, fire, fire_despite_failed_test] {
+    every rail: Int { @rail_state(rail) == (old self).rail_state(rail) }
+  }
+
+  claim every pub method except [arm, record_test, fire, fire_despite_failed_test] {
+    every cue: CueId { @cue_state(cue) == (old self).cue_state(cue) }
+  }
+
   // Only `arm` turns a switch on, as it gives out an ArmedRail, and only `disarm` turns one off, as
   // it takes one back. So there's an ArmedRail for each switch that's on.
   claim every pub method except [arm, disarm] {
@@ -119,6 +128,10 @@ pub fn Panel.new(id: Int, rails: [List<IgniterClass>]) -> Panel {
   claim result.id == id and not result.is_key_on
   claim result.last_press is none and result.latest_time is none
   claim every rail: Int { not result.is_switch_on(rail) }
+  claim every rail: Int {
+    result.rail_state(rail) == if 0 <= rail < rails.size { some(RailState.disarmed) } else { none }
+  }
+
   claim every cue: CueId {
     if result.has_cue(cue) { result.cue_state(cue) == :untested }
   }
@@ -188,6 +201,14 @@ pub fn Panel.turn_key_on(edit self, at: Duration) fails Refusal {
 pub fn Panel.remove_key(edit self, at: Duration) {
   claim not @is_key_on
   claim every rail: Int { @rail_state(rail) != :armed }
+  claim every rail: Int {
+    if (old self).rail_state(rail) == :armed {
+      @rail_state(rail) == :disarmed
+    } else {
+      @rail_state(rail) == (old self).rail_state(rail)
+    }
+  }
+
   claim @latest_time == (old self).time_after(at)
 
   @advance_time(at)
@@ -250,6 +271,10 @@ pub fn Panel.disarm(edit self, take armed: ArmedRail, at: Duration) {
 
   claim @rail_state(old armed.rail)
     == if (old self).rail_state(old armed.rail) == :fired { :fired } else { :disarmed }
+  claim every other: Int {
+    other == old armed.rail or @rail_state(other) == (old self).rail_state(other)
+  }
+
   claim @latest_time == (old self).time_after(at)
 
   ArmedRail { rail, .. } = take armed
@@ -387,6 +412,11 @@ pub fn Panel.fire_refusal(self, cue: CueId, now: Duration) -> Refusal? {
 pub fn Panel.fire(edit self, cue: CueId, at: Duration) fails Refusal {
   claim succeeds == (old self).may_fire(cue, at)
   claim if succeeds { @has_fired(cue) } else { @rails == old @rails }
+  claim if succeeds { @rail_state(cue.rail) is some(:armed | :fired) }
+  claim every other: Int {
+    other == cue.rail or @rail_state(other) == (old self).rail_state(other)
+  }
+
   claim @latest_time == (old self).time_after(at)
   claim every other: CueId {
     other == cue or @cue_state(other) == (old self).cue_state(other)
@@ -407,6 +437,11 @@ pub restricted fn Panel.fire_despite_failed_test(edit self, cue: CueId, at: Dura
     == ((old self).interlocks_are_closed(cue.rail, at)
       and (old self).cue_state(cue) is some(:passed | :failed))
   claim if succeeds { @has_fired(cue) } else { @rails == old @rails }
+  claim if succeeds { @rail_state(cue.rail) is some(:armed | :fired) }
+  claim every other: Int {
+    other == cue.rail or @rail_state(other) == (old self).rail_state(other)
+  }
+
   claim @latest_time == (old self).time_after(at)
   claim every other: CueId {
     other == cue or @cue_state(other) == (old self).cue_state(other)
