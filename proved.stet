@@ -50,3 +50,59 @@ pub fn stale_press_fires_nothing(
     send(edit panel, edit held, report, at)
   }
 }
+
+// Whatever is reported in between, a panel takes back each ArmedRail that it gave out.
+pub fn own_armed_rails_are_taken_back(
+  edit panel: Panel,
+  edit held: List<ArmedRail>,
+  reports: [(Report, Duration)],
+) {
+  proved require held.is_empty()
+  proved require every rail: Int { not panel.is_switch_on(rail) }
+  claim never panics
+  claim every armed in held { panel.can_take_back(armed) }
+
+  for (report, at) in reports {
+    invariant every armed in held { panel.can_take_back(armed) }
+    invariant every rail: Int {
+      held.count(armed => armed.rail == rail) == switches_on(panel, rail)
+    }
+
+    if report is :disarm(index) and index >= held.size { continue }
+    send(edit panel, edit held, report, at)
+  }
+}
+
+pub type Side = left | right
+
+// Two panels share one pile of ArmedRails, and each is handed any that it will take. Whatever their
+// ids, the pile has one for each switch that's on, so once it's empty no rail is armed.
+pub fn no_rail_is_forgotten(
+  edit left: Panel,
+  edit right: Panel,
+  edit held: List<ArmedRail>,
+  reports: [(Side, Report, Duration)],
+) {
+  proved require held.is_empty()
+  proved require every rail: Int { not left.is_switch_on(rail) and not right.is_switch_on(rail) }
+  claim if held.is_empty() {
+    every rail: Int {
+      left.rail_state(rail) != :armed and right.rail_state(rail) != :armed
+    }
+  }
+
+  for (side, report, at) in reports {
+    invariant every rail: Int {
+      held.count(armed => armed.rail == rail) == switches_on(left, rail) + switches_on(right, rail)
+    }
+
+    match side {
+      :left => send(edit left, edit held, report, at)
+      :right => send(edit right, edit held, report, at)
+    }
+  }
+}
+
+spec fn switches_on(panel: Panel, rail: Int) -> Int {
+  if panel.is_switch_on(rail) { 1 } else { 0 }
+}
