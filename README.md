@@ -70,6 +70,7 @@ block in the venue's package.stet. A program that calls it then doesn't build.
 ## What's proved
 These hold for the reports and times that you give. The package can't tell if they're true.
 - A cue's test current is above zero and below the no-fire current of the class that it was given.
+  It's a fifth of that, up to 50 mA.
 - A cue fires only while the key is on, its rail is armed and the last dead-man press is under
   2000 ms old. It fires only if it was tested since its rail was armed, and only once.
 - Every report moves the panel's time up to its own, even if it's refused, and nothing moves it back.

@@ -313,6 +313,7 @@ pub fn Panel.testable_cues(self) -> List<CueTest> {
       and 0 < Int(allowed.current) < Int(class.no_fire_current)
   }
 
+  claim every allowed in result { @is_rated_current(allowed.cue, allowed.current) }
   claim every allowed in result { @is_testable(allowed.cue) }
   claim every cue: CueId {
     if @is_testable(cue) { result.any(allowed => allowed.cue == cue) }
@@ -324,6 +325,7 @@ pub fn Panel.testable_cues(self) -> List<CueTest> {
 // Returns the current to test a cue with, or fails if it may not be tested.
 pub fn Panel.test_current(self, cue: CueId) -> Microamps fails Refusal {
   claim succeeds == @is_testable(cue)
+  claim if succeeds { @is_rated_current(cue, result) }
   claim if succeeds {
     @igniter_class(cue) is some(class) and 0 < Int(result) < Int(class.no_fire_current)
   }
@@ -504,4 +506,9 @@ pub spec fn Panel.may_fire(self, cue: CueId, now: Duration) -> Bool {
 
 pub spec fn Panel.is_testable(self, cue: CueId) -> Bool {
   @is_key_on and @rail_state(cue.rail) == :armed and @cue_state(cue) is some(:untested | :passed)
+}
+
+// A fifth of the cue's no-fire current, up to 50 mA.
+pub spec fn Panel.is_rated_current(self, cue: CueId, current: Microamps) -> Bool {
+  @igniter_class(cue) is some(class) and Int(current) == min(Int(class.no_fire_current) / 5, 50_000)
 }

@@ -151,3 +151,7 @@ done
 echo "an igniter class can't be changed"
 program "$disarm" "var class = IgniterClass.new(Microamps(5))" "class.no_fire_current = Microamps(9)"
 is_rejected_as private-field
+
+echo "a bare number, which could be in milliamps, isn't taken for a current"
+program "$disarm" "no_fire = 200" "_ = IgniterClass.new(no_fire)"
+is_rejected_as type-mismatch
