@@ -83,6 +83,7 @@ These hold for the reports and times that you give. The package can't tell if th
 - A report about one rail or cue leaves the other rails and cues as they were. An armed rail stays
   armed until it's disarmed, the key is removed or its last cue fires. Only arming clears a test
   result, and a refused report changes nothing but the time.
+- The reason that a refusal gives is true, and `fire` gives the one that `fire_refusal` foretold.
 - A rail's arm switch has to be turned off between armings, even if the key was removed.
 - Once every `ArmedRail` has been handed back, no rail is armed. That's proved for two panels, even
   if they have the same id and are handed each other's.
@@ -94,5 +95,5 @@ off on this panel, unless the compiler catches it first. `can_take_back(armed)` 
 Two panels with the same id and the same rail armed can swap theirs, and each still has to get one.
 
 These are only tested: which reason a
-refusal gives, the order of the lists, and that a venue's ban stops a build. Generated sequences of
+refusal gives if several are true, its wording, the order of the lists, and that a venue's ban stops a build. Generated sequences of
 reports are also compared with a separate model.

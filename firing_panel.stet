@@ -187,7 +187,7 @@ fn Panel.advance_time(edit self, at: Duration) {
 // The key
 
 pub fn Panel.turn_key_on(edit self, at: Duration) fails Refusal {
-  claim fails == (old self).is_late(at)
+  claim if (old self).is_late(at) { fails :out_of_order } else { succeeds }
   claim @is_key_on == (succeeds or old @is_key_on)
   claim @latest_time == (old self).time_after(at)
   claim @rails == old @rails
@@ -222,6 +222,7 @@ pub fn Panel.remove_key(edit self, at: Duration) {
 // have been rewired while it was disarmed.
 pub fn Panel.arm(edit self, rail: Int, at: Duration) -> ArmedRail fails Refusal {
   claim succeeds == (old self).may_arm(rail, at)
+  claim if fails reason { (old self).is_true_of_rail(reason, rail, at) }
   claim if succeeds { @rail_state(rail) == :armed }
   claim if succeeds { result.rail == rail and @can_take_back(result) }
   claim every other: Int {
@@ -325,6 +326,7 @@ pub fn Panel.testable_cues(self) -> List<CueTest> {
 // Returns the current to test a cue with, or fails if it may not be tested.
 pub fn Panel.test_current(self, cue: CueId) -> Microamps fails Refusal {
   claim succeeds == @is_testable(cue)
+  claim if fails reason { @is_true_of_cue(reason, cue, none) }
   claim if succeeds { @is_rated_current(cue, result) }
   claim if succeeds {
     @igniter_class(cue) is some(class) and 0 < Int(result) < Int(class.no_fire_current)
@@ -344,6 +346,7 @@ pub fn Panel.test_current(self, cue: CueId) -> Microamps fails Refusal {
 pub fn Panel.record_test(edit self, cue: CueId, outcome: Continuity, at: Duration) fails Refusal {
   claim succeeds
     == ((old self).is_testable(cue) and (outcome == :failed or not (old self).is_late(at)))
+  claim if fails reason { (old self).is_true_of_cue(reason, cue, at) }
   claim if fails { @rails == old @rails }
   claim @latest_time == (old self).time_after(at)
   claim if succeeds {
@@ -375,7 +378,7 @@ fn Panel.live_cue(self, cue: CueId) -> Cue fails Refusal {
 
 // Reports a press of the dead-man switch. While it's held down, keep reporting it.
 pub fn Panel.press_dead_man(edit self, at: Duration) fails Refusal {
-  claim fails == (old self).is_late(at)
+  claim if (old self).is_late(at) { fails :out_of_order } else { succeeds }
   claim @last_press == if succeeds { some(at) } else { old @last_press }
   claim @latest_time == (old self).time_after(at)
   claim @rails == old @rails
@@ -396,6 +399,7 @@ pub fn Panel.fireable_cues(self, now: Duration) -> List<CueId> {
 // if nothing else is in the way.
 pub fn Panel.fire_refusal(self, cue: CueId, now: Duration) -> Refusal? {
   claim (result is none) == @may_fire(cue, now)
+  claim if result is some(reason) { @is_true_of_cue(reason, cue, now) }
   claim (result == :continuity_failed)
     == (@interlocks_are_closed(cue.rail, now) and @cue_state(cue) == :failed)
 
@@ -413,6 +417,7 @@ pub fn Panel.fire_refusal(self, cue: CueId, now: Duration) -> Refusal? {
 // Records a cue as fired. Send the firing current only if this succeeds.
 pub fn Panel.fire(edit self, cue: CueId, at: Duration) fails Refusal {
   claim succeeds == (old self).may_fire(cue, at)
+  claim if fails reason { (old self).fire_refusal(cue, at) == reason }
   claim if succeeds { @has_fired(cue) } else { @rails == old @rails }
   claim if succeeds { @rail_state(cue.rail) is some(:armed | :fired) }
   claim every other: Int {
@@ -438,6 +443,7 @@ pub restricted fn Panel.fire_despite_failed_test(edit self, cue: CueId, at: Dura
   claim succeeds
     == ((old self).interlocks_are_closed(cue.rail, at)
       and (old self).cue_state(cue) is some(:passed | :failed))
+  claim if fails reason { (old self).fire_refusal(cue, at) == reason }
   claim if succeeds { @has_fired(cue) } else { @rails == old @rails }
   claim if succeeds { @rail_state(cue.rail) is some(:armed | :fired) }
   claim every other: Int {
@@ -511,4 +517,32 @@ pub spec fn Panel.is_testable(self, cue: CueId) -> Bool {
 // A fifth of the cue's no-fire current, up to 50 mA.
 pub spec fn Panel.is_rated_current(self, cue: CueId, current: Microamps) -> Bool {
   @igniter_class(cue) is some(class) and Int(current) == min(Int(class.no_fire_current) / 5, 50_000)
+}
+
+// Whether what a refusal tells the operator is true.
+pub spec fn Panel.is_true_of_rail(self, reason: Refusal, rail: Int, now: Duration) -> Bool {
+  match reason {
+    :out_of_order => @is_late(now)
+    :no_such_rail => @rail_state(rail) is none
+    :key_off => not @is_key_on
+    :switch_already_on => @is_switch_on(rail)
+    :already_fired => @rail_state(rail) == :fired
+    else => false
+  }
+}
+
+// The same for a cue. A call that's given no time can't blame the time.
+pub spec fn Panel.is_true_of_cue(self, reason: Refusal, cue: CueId, time: Duration?) -> Bool {
+  match reason {
+    :out_of_order => time is some(now) and @is_late(now)
+    :no_such_cue => not @has_cue(cue)
+    :key_off => not @is_key_on
+    :not_armed => @rail_state(cue.rail) != :armed
+    :already_fired => @has_fired(cue)
+    :untested => @cue_state(cue) == :untested
+    :continuity_failed => @cue_state(cue) == :failed
+    :no_recent_press =>
+      time is some(now) and not (@last_press is some(press) and now - press < 2000ms)
+    :no_such_rail | :switch_already_on => false
+  }
 }

@@ -14,3 +14,8 @@ test "a class that leaves no current to test with is refused" {
   no_fire_current = Microamps(each(4, 0, -200_000, Int.min_value()))
   expect IgniterClass.new(no_fire_current) fails NoSafeTestCurrent { .. }
 }
+
+test "a refused class's message gives its current" {
+  expect "{NoSafeTestCurrent { no_fire_current: Microamps(4) }}"
+    == "a no-fire current of 4 microamps is too low for a continuity test"
+}
