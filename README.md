@@ -77,8 +77,8 @@ These hold for the reports and times that you give. The package can't tell if th
   So once a report is dated 2000 ms after the last press, nothing fires until the next press.
 - Removing the key disarms every rail. Only `arm` arms one, and only with the key on.
 - A cue that has failed a test since its rail was armed fires only through the marked function.
-- The lists of cues that may be tested and fired have just the cues that the rules allow, and `fire`
-  accepts each cue that's listed for that time.
+- The lists of cues that may be tested and fired have just the cues that the rules allow, in order
+  and each once. `fire` accepts each cue that's listed for that time.
 - `disarm` leaves its rail fired or disarmed, and a rail is fired only if all its cues are.
 - A report about one rail or cue leaves the other rails and cues as they were. An armed rail stays
   armed until it's disarmed, the key is removed or its last cue fires. Only arming clears a test
@@ -95,5 +95,5 @@ off on this panel, unless the compiler catches it first. `can_take_back(armed)` 
 Two panels with the same id and the same rail armed can swap theirs, and each still has to get one.
 
 These are only tested: which reason a
-refusal gives if several are true, its wording, the order of the lists, and that a venue's ban stops a build. Generated sequences of
+refusal gives if several are true, its wording, and that a venue's ban stops a build. Generated sequences of
 reports are also compared with a separate model.

@@ -152,6 +152,7 @@ pub fn Panel.igniter_class(self, cue: CueId) -> IgniterClass? { @find_cue(cue)?.
 // Lists every cue, rail by rail.
 pub fn Panel.cues(self) -> List<CueId> {
   claim every cue: CueId { result.has(cue) == @has_cue(cue) }
+  claim is_in_order(result)
 
   var cues = List<CueId>()
   for rail in 0..@rails.size {
@@ -164,6 +165,8 @@ pub fn Panel.cues(self) -> List<CueId> {
             cue.rail < rail and @has_cue(cue)
           }
       }
+
+      invariant is_in_order(cues)
 
       cues.push(CueId { rail, position })
     }
@@ -316,6 +319,7 @@ pub fn Panel.testable_cues(self) -> List<CueTest> {
 
   claim every allowed in result { @is_rated_current(allowed.cue, allowed.current) }
   claim every allowed in result { @is_testable(allowed.cue) }
+  claim is_in_order(result.map(allowed => allowed.cue))
   claim every cue: CueId {
     if @is_testable(cue) { result.any(allowed => allowed.cue == cue) }
   }
@@ -391,6 +395,7 @@ pub fn Panel.press_dead_man(edit self, at: Duration) fails Refusal {
 // Lists the cues that `fire` would accept now, rail by rail.
 pub fn Panel.fireable_cues(self, now: Duration) -> List<CueId> {
   claim every cue: CueId { result.has(cue) == @may_fire(cue, now) }
+  claim is_in_order(result)
 
   @cues().filter(cue => @fire_refusal(cue, now) is none)
 }
@@ -544,5 +549,14 @@ pub spec fn Panel.is_true_of_cue(self, reason: Refusal, cue: CueId, time: Durati
     :no_recent_press =>
       time is some(now) and not (@last_press is some(press) and now - press < 2000ms)
     :no_such_rail | :switch_already_on => false
+  }
+}
+
+// Rail by rail, and then by position, with no cue twice.
+pub spec fn is_in_order(cues: [CueId]) -> Bool {
+  every later in 0..cues.size {
+    every earlier in 0..later {
+      (cues[earlier].rail, cues[earlier].position) < (cues[later].rail, cues[later].position)
+    }
   }
 }
