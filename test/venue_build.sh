@@ -92,6 +92,36 @@ is_rejected_as over-limits src/second/main.stet
 grep -q "second/main uses pyro/firing_panel.Panel.fire_despite_failed_test" build.log
 rm -r src/second
 
+mkdir helper
+cat > helper/helper.stet <<END
+pub module
+
+import pyro/firing_panel { CueId, Panel }
+
+pub fn force(edit panel: Panel, cue: CueId) uses Panel.fire_despite_failed_test {
+  $fire_anyway
+}
+END
+program "helper.force(edit panel, cue)" "$disarm"
+{ echo "import helper"; cat src/main.stet; } > main.new
+mv main.new src/main.stet
+entry='folder helper restricted'
+grant='  may use firing_panel.Panel.fire_despite_failed_test'
+
+echo "another package can call the marked function only if it's granted that"
+{ cat ../starter.stet; echo "$entry"; } > package.stet
+is_rejected_as package-not-granted
+echo "$grant" >> package.stet
+prints fired
+
+echo "and a ban covers it even then"
+limits "limits src/main.stet" "$ban"
+printf '%s\n' "$entry" "$grant" >> package.stet
+is_rejected_as over-limits
+grep -q "error: .*Panel.fire_despite_failed_test" build.log
+rm -r helper
+limits "limits src/main.stet" "$ban"
+
 echo "the README's example runs under the ban, and is proved not to panic"
 { echo "must not panic"; sed -n '/^```stet$/,/^```$/{/^```/!p;}' "$readme"; } > src/main.stet
 stet prove > prove.log 2>&1 || { cat prove.log; exit 1; }
