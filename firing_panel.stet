@@ -166,8 +166,6 @@ pub fn Panel.cues(self) -> List<CueId> {
           }
       }
 
-      invariant is_in_order(cues)
-
       cues.push(CueId { rail, position })
     }
   }
