@@ -73,8 +73,9 @@ These hold for the reports and times that you give. The package can't tell if th
   It's a fifth of that, up to 50 mA.
 - A cue fires only while the key is on, its rail is armed and the last dead-man press is under
   2000 ms old. It fires only if it was tested since its rail was armed, and only once.
-- Every report moves the panel's time up to its own, even if it's refused, and nothing moves it back.
-  So once a report is dated 2000 ms after the last press, nothing fires until the next press.
+- Every report moves the panel's time up to its own, even if it's refused, and nothing moves it
+  back. So once a report is dated 2000 ms or more after the last press, nothing fires until the next
+  press. Questions such as `fireable_cues(now)` aren't reports, and don't move the time.
 - Removing the key disarms every rail. Only `arm` arms one, and only with the key on.
 - A cue that has failed a test since its rail was armed fires only through the marked function.
 - The lists of cues that may be tested and fired have just the cues that the rules allow, in order
@@ -89,11 +90,18 @@ These hold for the reports and times that you give. The package can't tell if th
   if they have the same id and are handed each other's.
 - Nothing in the package panics, if each `ArmedRail` goes back to the panel that it came from.
 
-The compiler checks that each `ArmedRail` is handed back on every path, though a panic in your own
-code skips that. `disarm` panics on one from a panel with another id, or for a rail whose switch is
-off on this panel, unless the compiler catches it first. `can_take_back(armed)` says if it would.
-Two panels with the same id and the same rail armed can swap theirs, and each still has to get one.
+The proofs stop at the package's calls. Sending the right current, and only when it's allowed, is
+your code's job. A cue that failed can be tested anew once its rail is disarmed and armed again.
 
-These are only tested: which reason a
-refusal gives if several are true, its wording, and that a venue's ban stops a build. Generated sequences of
-reports are also compared with a separate model.
+## What's checked in other ways
+**As your program is built.** Each `ArmedRail` has to be handed back on every path, though a panic
+skips that. You can't copy, forge or change one, or copy a panel, or set a panel's fields.
+test/venue_build.sh tries each of these, and the example and the ban above, in a new project.
+
+**At run time.** `disarm` panics on an `ArmedRail` from a panel with another id, or for a rail whose
+switch is off on this panel, unless the compiler catches it first. `can_take_back(armed)` says if
+it's accepted. Give each panel its own id: two with the same id and the same rail armed can swap
+theirs unnoticed, though each panel still has to get one.
+
+**Only by tests.** These are which reason a refusal gives if several are true, its wording, and that
+a venue's ban stops a build. Generated sequences of reports are also compared with a separate model.
