@@ -105,3 +105,4 @@ theirs unnoticed, though each panel still has to get one.
 
 **Only by tests.** These are which reason a refusal gives if several are true, its wording, and that
 a venue's ban stops a build. Generated sequences of reports are also compared with a separate model.
+test/interface.sh fails if the package gains a public call that the panel's claims wouldn't cover.
