@@ -56,16 +56,19 @@ and cues count from 0. A call that's refused fails with a `Refusal`, which print
 | `cues()`, `rail_state(rail)`, `cue_state(cue)`, `igniter_class(cue)` | Read the panel, for a display. |
 
 ## Forbidding cues that failed their test
-`fire_despite_failed_test` is the marked function. To forbid it, add this line to the `limits`
-block in the venue's package.stet. A program that calls it then doesn't build.
+`fire_despite_failed_test` is the marked function. To forbid it, make the `limits` block in the
+venue's package.stet begin like this. A program or a library that calls it then doesn't build.
 
+    limits
       nobody may use pyro/firing_panel.Panel.fire_despite_failed_test
 
-- A program can have only one block, so don't start a second. If package.stet has none, put a line
-  that says `limits` above the ban.
-- The ban covers only the programs that its block does. `stet new` writes `limits src/main.stet`,
-  which leaves out any other program in the project. Shorten that to `limits` to cover them all, or
-  give each program a block with the ban in it.
+- Take the path off the block's first line. `stet new` writes `limits src/main.stet`, and a ban
+  there leaves out any other program, and any library that you build for firmware with `--lib`.
+- A program can have only one block, so change the one that's there, and don't start a second.
+- A web page needs a block of its own. In a project that has one, keep the paths, and put the ban in
+  a block for each program, library and page.
+- The ban doesn't stop a crew from disarming the rail, arming it again and testing the cue anew. If
+  it then passes, `fire` accepts it.
 
 ## What's proved
 These hold for the reports and times that you give. The package can't tell if they're true.
@@ -91,7 +94,7 @@ These hold for the reports and times that you give. The package can't tell if th
 - Nothing in the package panics, if each `ArmedRail` goes back to the panel that it came from.
 
 The proofs stop at the package's calls. Sending the right current, and only when it's allowed, is
-your code's job. A cue that failed can be tested anew once its rail is disarmed and armed again.
+your code's job.
 
 ## What's checked in other ways
 **As your program is built.** Each `ArmedRail` has to be handed back on every path, though a panic

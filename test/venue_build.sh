@@ -40,7 +40,7 @@ prints() {
   [ "$output" = "$1" ] || { echo "expected $1, and got $output"; exit 1; }
 }
 
-# Takes the error's code, and then the file to build if it isn't the main program.
+# Takes the error's code, and then what to build if it isn't the main program.
 is_rejected_as() {
   if stet build $2 > build.log 2>&1; then echo "built, despite $1"; exit 1; fi
   grep -q "error: $1:" build.log || { cat build.log; exit 1; }
@@ -68,6 +68,7 @@ limits() {
   lines=$(printf '%s\n' "$@") awk '/^limits/ { $0 = ENVIRON["lines"] } 1' ../starter.stet > package.stet
 }
 
+first_line=$(sed -n 's/^    \(limits.*\)/\1/p' "$readme")
 ban=$(sed -n 's/^ *\(nobody may use .*\)/  \1/p' "$readme")
 
 echo "the README's ban works in the block that stet new wrote"
@@ -82,8 +83,8 @@ echo "the README's ban works in a project that had no block"
 { grep -E '^(stet|package) ' ../starter.stet; printf 'limits\n%s\n' "$ban"; } > package.stet
 ban_works
 
-echo "in a block with no path, it covers a second program"
-limits "limits" "$ban"
+echo "the README's block covers a second program"
+limits "$first_line" "$ban"
 mkdir src/second
 program "$fire_anyway" "$disarm"
 mv src/main.stet src/second
@@ -91,6 +92,20 @@ program "$fire" "$disarm"
 is_rejected_as over-limits src/second/main.stet
 grep -q "second/main uses pyro/firing_panel.Panel.fire_despite_failed_test" build.log
 rm -r src/second
+
+echo "and a library that's built for firmware"
+cat > src/firmware.stet <<END
+import pyro/firing_panel { CueId, Panel }
+
+export fn force(rail: Int, position: Int) {
+  cue = CueId { rail, position }
+  var panel = Panel.new(1, [])
+  $fire_anyway
+}
+END
+is_rejected_as over-limits "src/firmware.stet --lib c -o ../firmware"
+grep -q "firmware uses pyro/firing_panel.Panel.fire_despite_failed_test" build.log
+rm src/firmware.stet
 
 mkdir helper
 cat > helper/helper.stet <<END
