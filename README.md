@@ -16,7 +16,7 @@ fn test_and_fire(edit panel: Panel, cue: CueId) {
   Console.print("testing at {Int(current)} microamps")
   panel.record_test(cue, :passed, 2s)  // Report what your test circuit found.
 
-  panel.press_dead_man(3s)
+  panel.press_dead_man(3s)  // Report only a real press, with the time that it was made.
   panel.fire(cue, 4s)
   Console.print("fire")  // Send the firing current only once `fire` has succeeded.
 }
@@ -38,8 +38,12 @@ fn main() {
 demo/main.stet is an event loop with several rails. Run it with `stet run demo/main.stet`.
 
 ## Calls
-A time is a Duration since any start that you choose, on a clock that doesn't go back or wrap. Rails
-and cues count from 0. A call that's refused fails with a `Refusal`, which prints as a sentence.
+Rails and cues count from 0. A refused call fails with a `Refusal`, which prints as a sentence.
+
+A time is a Duration since a start that you choose, such as power-on, on a clock that doesn't stop,
+go back or wrap. **If the times stop rising, a dead-man press never gets old.** That also happens
+past 36,000 years, where a Duration stops, as it does if you give `Duration.from_ms` the
+microseconds since 1970.
 
 | Call | What it does |
 |-|-|
@@ -71,7 +75,8 @@ venue's package.stet begin like this. A program or a library that calls it then 
   it then passes, `fire` accepts it.
 
 ## What's proved
-These hold for the reports and times that you give. The package can't tell if they're true.
+These hold for the reports and times that you give. The package can't tell if they're true. Nothing
+is saved, so after a restart a new panel doesn't know which cues fired or failed.
 - A cue's test current is above zero and below the no-fire current of the class that it was given.
   It's a fifth of that, up to 50 mA.
 - A cue fires only while the key is on, its rail is armed and the last dead-man press is under
@@ -97,9 +102,10 @@ The proofs stop at the package's calls. Sending the right current, and only when
 your code's job.
 
 ## What's checked in other ways
-**As your program is built.** Each `ArmedRail` has to be handed back on every path, though a panic
-skips that. You can't copy, forge or change one, or copy a panel, or set a panel's fields.
-test/venue_build.sh tries each of these, and the example and the ban above, in a new project.
+**As your program is built.** Each `ArmedRail` has to be handed back on every path. You can't copy,
+forge or change one, or copy a panel, or set a panel's fields. test/venue_build.sh tries each of
+these, and the example and the ban above, in a new project. A program that panics, hangs or is
+killed hands nothing back, so the hardware has to disarm by itself then.
 
 **At run time.** `disarm` panics on an `ArmedRail` from a panel with another id, or for a rail whose
 switch is off on this panel, unless the compiler catches it first. `can_take_back(armed)` says if

@@ -343,8 +343,8 @@ pub fn Panel.test_current(self, cue: CueId) -> Microamps fails Refusal {
   }
 }
 
-// Reports the result of a cue's continuity test. A failure counts whatever its time, since refusing
-// a late one would leave the cue free to fire on an earlier pass.
+// Reports the result of a cue's continuity test. While the rail is armed, a failure counts whatever
+// its time, since refusing a late one would leave the cue free to fire on an earlier pass.
 pub fn Panel.record_test(edit self, cue: CueId, outcome: Continuity, at: Duration) fails Refusal {
   claim succeeds
     == ((old self).is_testable(cue) and (outcome == :failed or not (old self).is_late(at)))

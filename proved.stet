@@ -1,5 +1,5 @@
 // Rules about whole sequences of reports. This file is only here for its proofs, and the package's
-// users can't import it.
+// users can't call it.
 import ./firing_panel { ArmedRail, Continuity, CueId, Panel }
 
 // `disarm` holds the position of an ArmedRail among those that the caller has.
