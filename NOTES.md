@@ -1,27 +1,11 @@
 # Notes
 
 ## Open questions
-SPEC.md leaves these open. Each answer is what the package does today, and is the owner's to change.
+Each answer is what the package does today, and is the owner's to change.
 
-- **How far below the no-fire current should a test be?** A test uses a fifth of it, rounded down,
-  and never more than 50 mA. Check that against the standard that the panel has to meet.
-- **Does a later pass undo a failed test?** Only after the rail has been disarmed and armed again.
-  Nobody mends a wire on an armed rail, so a pass before then would be the same marginal
-  connection, and testing until it passed would get round a venue's ban. A crew can still do that by
-  turning the arm switch off and on between tests, and the failure then leaves no trace. The other
-  choice is to keep a failure for good, so that a mended cue couldn't fire under a ban.
-- **May a cue that was never tested fire?** No, not even through the marked function.
-- **May a cue that didn't light be fired again?** No. A cue fires once.
-- **What if a report's time is earlier than one before it?** It's refused, unless it removes the
-  key, disarms a rail or fails a test. So one time far in the future stops the panel until the
-  clock reaches it. If that report was a press, it then allows firing for 2000 ms with nobody at the
-  switch. The other choice is to forget the last press whenever a report comes out of order.
-- **Should a time at the end of a Duration's range be refused?** It isn't. All times past 36,000
-  years are equal, so a caller that mixes up its units can have a press that never gets old.
-  Refusing to fire there would need a new `Refusal`, and wouldn't catch a clock that has stopped.
-- **Does holding the dead-man switch down count as pressing it?** Yes, README.md tells callers to
-  keep reporting it. So a switch that's jammed or taped down allows firing. The other choice is to
-  report only the moment that it goes down, so that the operator has to press it again and again.
+- **Is a script over if all its cues are fired by hand before it's started?** Yes, since no entry is
+  waiting, and starting it is refused. The other choice is to leave it ready, and have it end as it
+  starts.
 
 ## Rules that must always hold
 1. Testing a cue never lights it: the test current is below its igniter class's no-fire current.
@@ -33,8 +17,24 @@ SPEC.md leaves these open. Each answer is what the package does today, and is th
 5. An armed rail ends as fired or disarmed. It's never forgotten.
 6. No step is skipped or repeated: a rail is armed only with the key on, a cue is tested only on an
    armed rail, and it fires only after its test, and only once.
+7. The show fires a cue only while it's running, never before the cue's show time, and never more
+   than 250 ms after it by the show's clock.
+8. A held show stays held, with its clock still, until the operator resumes or stops it, or its last
+   waiting cue is fired by hand.
+9. The show fires only what ordinary firing would accept at that moment.
 
 ## Other rules
+- A test uses a fifth of the no-fire current, rounded down, and never more than 50 mA.
+- A later pass undoes a failed test only after the rail has been disarmed and armed again. The
+  failure then leaves no trace, so a mended cue can fire under a venue's ban.
+- A cue that was never tested doesn't fire, even through the marked function.
+- A cue that didn't light can't be fired again.
+- A report whose time is earlier than one before it is refused, unless it removes the key, disarms a
+  rail, fails a test, or holds or stops the show. So one time far in the future stops the panel
+  until the clock reaches it. If that report was a press, it then allows firing for 2000 ms.
+- A time at the end of a Duration's range isn't refused. All times past 36,000 years are equal, so a
+  press that's dated there never gets old.
+- Holding the dead-man switch down counts as pressing it, so one that's jammed allows firing.
 - Turning the key off counts as removing it.
 - After the key is removed, an arm switch has to be turned off before it can arm its rail again.
 - A panel takes back an `ArmedRail` only if it has that panel's id and that rail's switch is on.
@@ -52,3 +52,31 @@ SPEC.md leaves these open. Each answer is what the package does today, and is th
   earlier time. Reports may share a time, and are taken in the order they're made.
 - An igniter class is refused if its no-fire current is under 5 microamps, which leaves no current
   to test with.
+
+### Shows
+- A script fires in order of show time, with ties as listed.
+- Loading replaces the last script and its results, and sets the show's clock to zero. It has no
+  time, so it goes by the latest report.
+- Loading is refused, and changes nothing, while a show is running or held, or else if the script is
+  empty, or else for its first bad entry as listed, counting from 0. An entry is bad if its cue
+  doesn't exist, has fired or was listed earlier, or its time is negative. It's given the first of
+  those reasons that applies.
+- The check lists the waiting entries that couldn't fire as things stand, whatever the dead-man and
+  the time.
+- Starting needs a ready script, and resuming a held show. Both need the key on and a press under
+  2000 ms old, and neither needs an armed rail.
+- The show's clock moves with the panel's time while the show runs, so any report moves it, even a
+  refused one. Once the show is over, it stays where it ended.
+- An advance of a running show settles each waiting entry whose time has come. It skips one that's
+  over 250 ms late, or else one that `fire` would refuse, and fires the rest. A skip doesn't hold
+  the show, and is never retried.
+- An advance is refused only for being out of order, even if there's no show.
+- A running show is held by the operator, by removing the key, or at the instant that the last press
+  becomes 2000 ms old. That comes before any report with the same time. It reads as held by whichever
+  came first, and only resuming restarts it.
+- Stopping ends a running or held show, and skips its waiting entries as stopped, even those that
+  were already late. A show is also over once no entry is waiting.
+- Holding and stopping are never refused, act at the panel's latest time if theirs is earlier, and
+  disarm nothing. A script that hasn't been started stays ready.
+- An entry whose cue is fired by hand reads so from then on, even if it had been skipped or the show
+  is over.
