@@ -11,10 +11,14 @@ must not panic
 import ./igniter
 import ./refusal
 
+part show
+
 pub type Microamps = igniter.Microamps
 pub type IgniterClass = igniter.IgniterClass
 pub type NoSafeTestCurrent = igniter.NoSafeTestCurrent
 pub type Refusal = refusal.Refusal
+pub type ScriptRefusal = refusal.ScriptRefusal
+pub type EntryProblem = refusal.EntryProblem
 
 // A dead-man press allows firing until it's this old.
 pub const dead_man_window = 2000ms
@@ -43,6 +47,7 @@ pub unique type Panel {
   pub readonly last_press: Duration? = none,
   pub readonly latest_time: Duration? = none,
   rails: List<Rail>,
+  show: Show = Show {},
 }
   // No rail is armed without the key.
   claim @is_key_on or every rail in @rails { rail.state != :armed }

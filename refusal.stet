@@ -28,3 +28,29 @@ Refusal is Shown {
     }
   }
 }
+
+// Why a script wasn't loaded. `bad_entry` holds the entry's position as listed, counting from 0.
+pub type ScriptRefusal = empty | bad_entry(Size, EntryProblem)
+
+pub type EntryProblem = no_such_cue | already_fired | listed_again | negative_time
+
+ScriptRefusal is Shown {
+  fn text(self) -> Text {
+    match self {
+      :empty => "the script has no entries"
+      :bad_entry(index, problem) =>
+        "entry {index} of the script, counting from 0, is bad: {problem}"
+    }
+  }
+}
+
+EntryProblem is Shown {
+  fn text(self) -> Text {
+    match self {
+      :no_such_cue => "the panel has no such cue"
+      :already_fired => "its cue has already been fired"
+      :listed_again => "its cue is listed earlier in the script"
+      :negative_time => "its show time is negative"
+    }
+  }
+}

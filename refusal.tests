@@ -12,3 +12,19 @@ test wording {
   :continuity_failed => "the cue failed its continuity test"
   :no_recent_press   => "the dead-man switch hasn't been pressed in the last two seconds"
 }
+
+fn script_wording(reason: ScriptRefusal) -> Text { "{reason}" }
+
+test script_wording {
+  :empty                       => "the script has no entries"
+  :bad_entry(2, :listed_again) => "entry 2 of the script, counting from 0, is bad: its cue is listed earlier in the script"
+}
+
+fn entry_wording(problem: EntryProblem) -> Text { "{problem}" }
+
+test entry_wording {
+  :no_such_cue   => "the panel has no such cue"
+  :already_fired => "its cue has already been fired"
+  :listed_again  => "its cue is listed earlier in the script"
+  :negative_time => "its show time is negative"
+}
