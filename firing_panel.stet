@@ -414,7 +414,11 @@ pub fn Panel.fire_refusal(self, cue: CueId, now: Duration) -> Refusal? {
   if @is_out_of_order(now) { return :out_of_order }
   found = @live_cue(cue) catch reason { return reason }
   if not @has_recent_press(now) { return :no_recent_press }
-  match found.state {
+  found.fire_refusal()
+}
+
+fn Cue.fire_refusal(self) -> Refusal? {
+  match @state {
     :untested => :untested
     :passed => none
     :failed => :continuity_failed

@@ -1,5 +1,7 @@
 // Scripted shows, as a caller sees them. Times are in milliseconds.
-import firing_panel { ArmedRail, CueId, IgniterClass, Microamps, Panel, ScriptEntry }
+import firing_panel {
+  ArmedRail, CueId, EntryState, IgniterClass, Microamps, Panel, Refusal, ScriptEntry,
+}
 
 const a = CueId { rail: 0, position: 0 }
 const b = CueId { rail: 0, position: 1 }
@@ -43,6 +45,10 @@ fn with_script<E: Shown>(
 
 fn cues_of(panel: Panel) -> List<CueId> { panel.show_entries().map(entry => entry.cue) }
 
+fn state_of(panel: Panel, cue: CueId) -> EntryState? {
+  panel.show_entries().first_where(entry => entry.cue == cue)?.state
+}
+
 // Loading
 
 test "a new panel has no script" {
@@ -81,5 +87,34 @@ test "the bad entry that's named is the first listed, and not the first to fire"
     panel.fire(c, 1s)
     expect panel.load_script(script([(a, 9), (c, 5), (b, -1)])) fails :bad_entry(1, :already_fired)
     expect panel.load_script(script([(a, 9), (a, 5), (c, 0)])) fails :bad_entry(1, :listed_again)
+  })
+}
+
+// Checking
+
+fn blocked(panel: Panel) -> List<(CueId, Refusal)> {
+  panel.check_script().map(entry => (entry.cue, entry.reason))
+}
+
+test "the check lists what couldn't fire, in firing order, with no press" {
+  with_script(armed_rails: 1, failed: b, steps: (edit panel, edit held) => {
+    expect blocked(panel) == [(d, :not_armed), (b, :continuity_failed), (e, :not_armed)]
+    expect panel.check_script().map(entry => entry.show_time.ms()) == [1000, 1000, 5000]
+
+    held.push(panel.arm(1, 1s))
+    panel.record_test(e, :passed, 1s)
+    expect blocked(panel) == [(d, :untested), (b, :continuity_failed)]
+
+    panel.remove_key(2s)
+    expect blocked(panel) == [a, d, b, c, e].map(cue => (cue, Refusal.key_off))
+  })
+}
+
+test "an entry whose cue is fired by hand reads so, and the check leaves it out" {
+  with_script((edit panel, edit _held) => {
+    panel.press_dead_man(1s)
+    panel.fire(c, 1s)
+    expect state_of(panel, c) == :fired_by_hand and state_of(panel, e) == :waiting
+    expect blocked(panel).is_empty()
   })
 }
