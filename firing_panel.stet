@@ -2,7 +2,7 @@
 //
 // The package reads no clock and drives no hardware. Each time is a Duration since a start that the
 // caller chooses, such as power-on. Each report moves the panel's time forward, even if it's
-// refused, and a refusal changes nothing else.
+// refused, and a running show's clock with it. A refusal changes nothing else.
 
 pub module
 
@@ -19,6 +19,7 @@ pub type NoSafeTestCurrent = igniter.NoSafeTestCurrent
 pub type Refusal = refusal.Refusal
 pub type ScriptRefusal = refusal.ScriptRefusal
 pub type EntryProblem = refusal.EntryProblem
+pub type HoldCause = refusal.HoldCause
 
 // A dead-man press allows firing until it's this old.
 pub const dead_man_window = 2000ms
@@ -187,7 +188,12 @@ fn Panel.is_out_of_order(self, at: Duration) -> Bool {
 }
 
 fn Panel.advance_time(edit self, at: Duration) {
-  if not @is_out_of_order(at) { @latest_time = at }
+  if @is_out_of_order(at) { return }
+  if @latest_time is some(latest) and @last_press is some(press) {
+    @show.run_clock(press, latest, at)
+  }
+
+  @latest_time = at
 }
 
 // The key
@@ -218,6 +224,7 @@ pub fn Panel.remove_key(edit self, at: Duration) {
   claim @latest_time == (old self).time_after(at)
 
   @advance_time(at)
+  @show.hold(:key)
   for edit rail in @rails { rail.disarm() }
   @is_key_on = false
 }
@@ -555,7 +562,7 @@ pub spec fn Panel.is_true_of_cue(self, reason: Refusal, cue: CueId, time: Durati
     :continuity_failed => @cue_state(cue) == :failed
     :no_recent_press =>
       time is some(now) and not (@last_press is some(press) and now - press < 2000ms)
-    :no_such_rail | :switch_already_on => false
+    :no_such_rail | :switch_already_on | :no_script | :already_started | :not_held => false
   }
 }
 

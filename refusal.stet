@@ -11,6 +11,9 @@ pub type Refusal =
   | untested
   | continuity_failed
   | no_recent_press
+  | no_script
+  | already_started
+  | not_held
 
 Refusal is Shown {
   fn text(self) -> Text {
@@ -25,18 +28,22 @@ Refusal is Shown {
       :untested => "the cue hasn't been tested since its rail was armed"
       :continuity_failed => "the cue failed its continuity test"
       :no_recent_press => "the dead-man switch hasn't been pressed in the last two seconds"
+      :no_script => "no script has been loaded"
+      :already_started => "the show has already been started"
+      :not_held => "there's no held show to resume"
     }
   }
 }
 
 // Why a script wasn't loaded. `bad_entry` holds the entry's position as listed, counting from 0.
-pub type ScriptRefusal = empty | bad_entry(Size, EntryProblem)
+pub type ScriptRefusal = show_in_progress | empty | bad_entry(Size, EntryProblem)
 
 pub type EntryProblem = no_such_cue | already_fired | listed_again | negative_time
 
 ScriptRefusal is Shown {
   fn text(self) -> Text {
     match self {
+      :show_in_progress => "a show is running or held, and has to be stopped first"
       :empty => "the script has no entries"
       :bad_entry(index, problem) =>
         "entry {index} of the script, counting from 0, is bad: {problem}"
@@ -51,6 +58,19 @@ EntryProblem is Shown {
       :already_fired => "its cue has already been fired"
       :listed_again => "its cue is listed earlier in the script"
       :negative_time => "its show time is negative"
+    }
+  }
+}
+
+// What held a show.
+pub type HoldCause = operator | key | dead_man
+
+HoldCause is Shown {
+  fn text(self) -> Text {
+    match self {
+      :operator => "the operator held the show"
+      :key => "the key was removed"
+      :dead_man => "the dead-man switch wasn't pressed for two seconds"
     }
   }
 }

@@ -11,11 +11,15 @@ test wording {
   :untested          => "the cue hasn't been tested since its rail was armed"
   :continuity_failed => "the cue failed its continuity test"
   :no_recent_press   => "the dead-man switch hasn't been pressed in the last two seconds"
+  :no_script         => "no script has been loaded"
+  :already_started   => "the show has already been started"
+  :not_held          => "there's no held show to resume"
 }
 
 fn script_wording(reason: ScriptRefusal) -> Text { "{reason}" }
 
 test script_wording {
+  :show_in_progress            => "a show is running or held, and has to be stopped first"
   :empty                       => "the script has no entries"
   :bad_entry(2, :listed_again) => "entry 2 of the script, counting from 0, is bad: its cue is listed earlier in the script"
 }
@@ -27,4 +31,12 @@ test entry_wording {
   :already_fired => "its cue has already been fired"
   :listed_again  => "its cue is listed earlier in the script"
   :negative_time => "its show time is negative"
+}
+
+fn hold_wording(cause: HoldCause) -> Text { "{cause}" }
+
+test hold_wording {
+  :operator => "the operator held the show"
+  :key      => "the key was removed"
+  :dead_man => "the dead-man switch wasn't pressed for two seconds"
 }

@@ -4,7 +4,8 @@ part of firing_panel
 // A cue, and when to fire it by the show's clock.
 pub data ScriptEntry { cue: CueId, show_time: Duration }
 
-pub type ShowState = no_script | ready
+// A held show says what first held it.
+pub type ShowState = no_script | ready | running | held(HoldCause)
 
 pub type EntryState = waiting | fired_by_hand
 
@@ -15,13 +16,14 @@ pub data ShowEntry { cue: CueId, show_time: Duration, state: EntryState }
 pub data BlockedEntry { cue: CueId, show_time: Duration, reason: Refusal }
 
 // The entries are in firing order. Firing by hand isn't stored in them, but read from their cues.
-type Show { state: ShowState = :no_script, entries: List<ShowEntry> = [] }
+type Show { state: ShowState = :no_script, clock: Duration = 0s, entries: List<ShowEntry> = [] }
 
 // Loading
 
 // Replaces the last script and its results. The entries may be in any order, and those with the
 // same show time fire as they're listed.
 pub fn Panel.load_script(edit self, script: [ScriptEntry]) fails ScriptRefusal {
+  if @show.is_in_progress() { fail :show_in_progress }
   if script.is_empty() { fail :empty }
 
   var listed = Set<CueId>()
@@ -39,9 +41,63 @@ pub fn Panel.load_script(edit self, script: [ScriptEntry]) fails ScriptRefusal {
   @show = Show { state: :ready, entries }
 }
 
-// Reading
+// Running
+
+// Starts the loaded script, with the show's clock at zero. Only `advance_show` fires its cues.
+pub fn Panel.start_show(edit self, at: Duration) fails Refusal {
+  @advance_time(at)
+  if @is_out_of_order(at) { fail :out_of_order }
+  match @show.state {
+    :no_script => fail :no_script
+    :ready => @run_show(at)
+    :running | :held(_) => fail :already_started
+  }
+}
+
+// Holds a running show. That's never refused, whatever the time.
+pub fn Panel.hold_show(edit self, at: Duration) {
+  @advance_time(at)
+  @show.hold(:operator)
+}
+
+// Restarts a held show, from where its clock stopped.
+pub fn Panel.resume_show(edit self, at: Duration) fails Refusal {
+  @advance_time(at)
+  if @is_out_of_order(at) { fail :out_of_order }
+  if @show.state is not :held(_) { fail :not_held }
+  @run_show(at)
+}
+
+fn Panel.run_show(edit self, now: Duration) fails Refusal {
+  if not @is_key_on { fail :key_off }
+  if not @has_recent_press(now) { fail :no_recent_press }
+  @show.state = :running
+}
+
+fn Show.is_in_progress(self) -> Bool { @state is :running | :held(_) }
+
+// Follows the panel's time from one report to the next. If the press got too old in between, the
+// show was held at that instant, so the time since then isn't counted.
+fn Show.run_clock(edit self, press: Duration, from: Duration, to: Duration) {
+  if @state != :running { return }
+  if to - press < dead_man_window {
+    @clock += to - from
+  } else {
+    @clock += press + dead_man_window - from
+    @hold(:dead_man)
+  }
+}
+
+fn Show.hold(edit self, cause: HoldCause) {
+  if @state == :running { @state = :held(cause) }
+}
+
+// Reading, as of the latest report
 
 pub fn Panel.show_state(self) -> ShowState { @show.state }
+
+// How long the show has run for, leaving out the time that it was held.
+pub fn Panel.show_clock(self) -> Duration { @show.clock }
 
 // Lists the script's entries, in firing order.
 pub fn Panel.show_entries(self) -> List<ShowEntry> {

@@ -1,6 +1,6 @@
 // Scripted shows, as a caller sees them. Times are in milliseconds.
 import firing_panel {
-  ArmedRail, CueId, EntryState, IgniterClass, Microamps, Panel, Refusal, ScriptEntry,
+  ArmedRail, CueId, EntryState, IgniterClass, Microamps, Panel, Refusal, ScriptEntry, ShowState,
 }
 
 const a = CueId { rail: 0, position: 0 }
@@ -116,5 +116,108 @@ test "an entry whose cue is fired by hand reads so, and the check leaves it out"
     panel.fire(c, 1s)
     expect state_of(panel, c) == :fired_by_hand and state_of(panel, e) == :waiting
     expect blocked(panel).is_empty()
+  })
+}
+
+// The clock, holding and resuming
+
+// Presses the dead-man at each multiple of 500 that's still to come, from 10,000 up to the given
+// time. It returns that time, for a report.
+fn press_until(edit panel: Panel, ms: Int) -> Duration {
+  var press = max((panel.last_press else 0s) + 500ms, 10s)
+  while press <= ms * 1ms {
+    panel.press_dead_man(press)
+    press += 500ms
+  }
+
+  ms * 1ms
+}
+
+// Runs the steps with the usual script started at 10,000.
+fn with_show(steps: fn(edit Panel) fails Refusal) {
+  with_script((edit panel, edit _held) => {
+    panel.start_show(press_until(edit panel, 10_000))
+    steps(edit panel)
+  })
+}
+
+fn reading(panel: Panel) -> (ShowState, Int) { (panel.show_state(), panel.show_clock().ms()) }
+
+test "starting needs a script, the key and a recent press, but no armed rail" {
+  var bare = Panel.new(1, [])
+  expect bare.start_show(0s) fails :no_script
+
+  with_script(armed_rails: 0, steps: (edit panel, edit _held) => {
+    expect panel.start_show(9s) fails :no_recent_press
+    panel.press_dead_man(10s)
+    expect panel.start_show(12s) fails :no_recent_press
+    expect panel.start_show(11s) fails :out_of_order
+    panel.press_dead_man(12s)
+    panel.remove_key(12s)
+    expect panel.start_show(12s) fails :key_off
+    panel.turn_key_on(12s)
+    expect panel.resume_show(12s) fails :not_held
+    expect reading(panel) == (:ready, 0)
+
+    panel.start_show(13_999ms)
+    expect reading(panel) == (:running, 0)
+  })
+}
+
+test "a show that's running or held can't be started or replaced" {
+  is_held = each(false, true)
+  with_show((edit panel) => {
+    if is_held { panel.hold_show(10_100ms) }
+    expect panel.start_show(10_100ms) fails :already_started
+    expect panel.load_script(each(usual_script, script([(c, 0)]), [])) fails :show_in_progress
+    expect reading(panel) == (if is_held { :held(:operator) } else { :running }, 100)
+    expect cues_of(panel) == [a, d, b, c, e]
+  })
+}
+
+test "the show holds at the instant that the last press is 2000 ms old" {
+  (second_press, expected) = each<(Duration, (ShowState, Int))>(
+    (11_999ms, (:running, 1999)),
+    (11_999_999us, (:running, 1999)),
+    (12s, (:held(:dead_man), 2000)),
+    (30s, (:held(:dead_man), 2000)),
+    (Duration.from_ms(Int.max_value()), (:held(:dead_man), 2000)),
+  )
+  with_show((edit panel) => {
+    panel.press_dead_man(second_press)
+    expect reading(panel) == expected
+  })
+}
+
+test "a refused report moves the show's clock too" {
+  with_show((edit panel) => {
+    expect panel.resume_show(10_700ms) fails :not_held
+    expect reading(panel) == (:running, 700)
+    expect panel.resume_show(13s) fails :no_recent_press
+    expect reading(panel) == (:held(:dead_man), 2000)
+  })
+}
+
+test "a held show reads as held by what came first" {
+  with_show((edit panel) => {
+    panel.hold_show(10_500ms)
+    panel.remove_key(20s)
+    expect reading(panel) == (:held(:operator), 500)
+  })
+
+  with_show((edit panel) => {
+    panel.remove_key(12s)
+    panel.hold_show(12s)
+    expect reading(panel) == (:held(:dead_man), 2000)
+  })
+}
+
+test "a key that's removed with an earlier time holds the show at the panel's latest" {
+  with_show((edit panel) => {
+    panel.press_dead_man(11s)
+    panel.remove_key(10_200ms)
+    panel.turn_key_on(11_500ms)
+    expect panel.resume_show(11_400ms) fails :out_of_order
+    expect reading(panel) == (:held(:key), 1000)
   })
 }
