@@ -20,6 +20,7 @@ pub type Refusal = refusal.Refusal
 pub type ScriptRefusal = refusal.ScriptRefusal
 pub type EntryProblem = refusal.EntryProblem
 pub type HoldCause = refusal.HoldCause
+pub type SkipReason = refusal.SkipReason
 
 // A dead-man press allows firing until it's this old.
 pub const dead_man_window = 2000ms
@@ -179,7 +180,9 @@ pub fn Panel.cues(self) -> List<CueId> {
   cues
 }
 
-fn Panel.find_cue(self, cue: CueId) -> Cue? { (try @rails.get(cue.rail)).cues.get(cue.position) }
+fn Panel.find_cue(self, cue: CueId) -> Cue? { cue_on(@rails, cue) }
+
+fn cue_on(rails: [Rail], cue: CueId) -> Cue? { (try rails.get(cue.rail)).cues.get(cue.position) }
 
 // Time
 
@@ -451,6 +454,7 @@ pub fn Panel.fire(edit self, cue: CueId, at: Duration) fails Refusal {
   @advance_time(at)
   if @fire_refusal(cue, at) is some(reason) { fail reason }
   @rails[cue.rail].mark_fired(cue.position)
+  @show.move_to_waiting(@rails)
 }
 
 // Does what `fire` does, and also accepts a cue whose continuity test failed, since a marginal
@@ -477,6 +481,7 @@ pub restricted fn Panel.fire_despite_failed_test(edit self, cue: CueId, at: Dura
   @advance_time(at)
   if @fire_refusal(cue, at) is some(reason) and reason != :continuity_failed { fail reason }
   @rails[cue.rail].mark_fired(cue.position)
+  @show.move_to_waiting(@rails)
 }
 
 fn Panel.has_recent_press(self, now: Duration) -> Bool {
@@ -562,7 +567,8 @@ pub spec fn Panel.is_true_of_cue(self, reason: Refusal, cue: CueId, time: Durati
     :continuity_failed => @cue_state(cue) == :failed
     :no_recent_press =>
       time is some(now) and not (@last_press is some(press) and now - press < 2000ms)
-    :no_such_rail | :switch_already_on | :no_script | :already_started | :not_held => false
+    :no_such_rail | :switch_already_on | :no_script | :already_started | :show_over | :not_held =>
+      false
   }
 }
 

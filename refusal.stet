@@ -13,6 +13,7 @@ pub type Refusal =
   | no_recent_press
   | no_script
   | already_started
+  | show_over
   | not_held
 
 Refusal is Shown {
@@ -30,6 +31,7 @@ Refusal is Shown {
       :no_recent_press => "the dead-man switch hasn't been pressed in the last two seconds"
       :no_script => "no script has been loaded"
       :already_started => "the show has already been started"
+      :show_over => "the show is over"
       :not_held => "there's no held show to resume"
     }
   }
@@ -71,6 +73,18 @@ HoldCause is Shown {
       :operator => "the operator held the show"
       :key => "the key was removed"
       :dead_man => "the dead-man switch wasn't pressed for two seconds"
+    }
+  }
+}
+
+// Why a show skipped an entry. `refused` holds what `fire` would have said.
+pub type SkipReason = late | refused(Refusal)
+
+SkipReason is Shown {
+  fn text(self) -> Text {
+    match self {
+      :late => "the cue would have been more than a quarter of a second late"
+      :refused(reason) => reason.text()
     }
   }
 }

@@ -13,6 +13,7 @@ test wording {
   :no_recent_press   => "the dead-man switch hasn't been pressed in the last two seconds"
   :no_script         => "no script has been loaded"
   :already_started   => "the show has already been started"
+  :show_over         => "the show is over"
   :not_held          => "there's no held show to resume"
 }
 
@@ -39,4 +40,11 @@ test hold_wording {
   :operator => "the operator held the show"
   :key      => "the key was removed"
   :dead_man => "the dead-man switch wasn't pressed for two seconds"
+}
+
+fn skip_wording(reason: SkipReason) -> Text { "{reason}" }
+
+test skip_wording {
+  :late                => "the cue would have been more than a quarter of a second late"
+  :refused(:not_armed) => "the rail isn't armed"
 }

@@ -1,13 +1,17 @@
 // Runs a timed script of cues on a panel.
 part of firing_panel
 
+// The show skips a cue that it would fire later than this.
+pub const max_lateness = 250ms
+
 // A cue, and when to fire it by the show's clock.
 pub data ScriptEntry { cue: CueId, show_time: Duration }
 
 // A held show says what first held it.
-pub type ShowState = no_script | ready | running | held(HoldCause)
+pub type ShowState = no_script | ready | running | held(HoldCause) | over
 
-pub type EntryState = waiting | fired_by_hand
+// `fired_by_show` holds what the show's clock read when it fired.
+pub type EntryState = waiting | fired_by_show(Duration) | fired_by_hand | skipped(SkipReason)
 
 // An entry of the loaded script, and what has become of it.
 pub data ShowEntry { cue: CueId, show_time: Duration, state: EntryState }
@@ -16,7 +20,12 @@ pub data ShowEntry { cue: CueId, show_time: Duration, state: EntryState }
 pub data BlockedEntry { cue: CueId, show_time: Duration, reason: Refusal }
 
 // The entries are in firing order. Firing by hand isn't stored in them, but read from their cues.
-type Show { state: ShowState = :no_script, clock: Duration = 0s, entries: List<ShowEntry> = [] }
+type Show {
+  state: ShowState = :no_script,
+  clock: Duration = 0s,
+  entries: List<ShowEntry> = [],
+  next: Size = 0,  // The first entry that's waiting, so that an advance needn't search.
+}
 
 // Loading
 
@@ -51,7 +60,30 @@ pub fn Panel.start_show(edit self, at: Duration) fails Refusal {
     :no_script => fail :no_script
     :ready => @run_show(at)
     :running | :held(_) => fail :already_started
+    :over => fail :show_over
   }
+}
+
+// Settles each waiting entry whose show time has come, and returns the cues that it recorded as
+// fired, in order. Send the firing current to just those, straight away.
+pub fn Panel.advance_show(edit self, at: Duration) -> List<CueId> fails Refusal {
+  @advance_time(at)
+  if @is_out_of_order(at) { fail :out_of_order }
+
+  var fired = List<CueId>()
+  while @show.due_entry() is some(entry) {
+    if @show.clock - entry.show_time > max_lateness {
+      @show.settle_next(:skipped(:late), @rails)
+    } else if @fire_refusal(entry.cue, at) is some(reason) {
+      @show.settle_next(:skipped(:refused(reason)), @rails)
+    } else {
+      @rails[entry.cue.rail].mark_fired(entry.cue.position)
+      @show.settle_next(:fired_by_show(@show.clock), @rails)
+      fired.push(entry.cue)
+    }
+  }
+
+  fired
 }
 
 // Holds a running show. That's never refused, whatever the time.
@@ -92,6 +124,25 @@ fn Show.hold(edit self, cause: HoldCause) {
   if @state == :running { @state = :held(cause) }
 }
 
+fn Show.due_entry(self) -> ShowEntry? {
+  if @state != :running { return none }
+  entry = @entries[@next]
+  if entry.show_time <= @clock { entry } else { none }
+}
+
+fn Show.settle_next(edit self, state: EntryState, rails: [Rail]) {
+  @entries[@next].state = state
+  @next += 1
+  @move_to_waiting(rails)
+}
+
+// Passes over entries that were fired by hand, and ends the show if none is left waiting.
+fn Show.move_to_waiting(edit self, rails: [Rail]) {
+  if @state == :no_script { return }
+  while @next < @entries.size and cue_on(rails, @entries[@next].cue)?.state == :fired { @next += 1 }
+  if @next == @entries.size { @state = :over }
+}
+
 // Reading, as of the latest report
 
 pub fn Panel.show_state(self) -> ShowState { @show.state }
@@ -104,8 +155,9 @@ pub fn Panel.show_entries(self) -> List<ShowEntry> {
   @show.entries.map(entry => ShowEntry { ..entry, state: @entry_state(entry) })
 }
 
-// A script can't be loaded with a cue that has fired, so one that has now was fired by hand.
+// A script can't be loaded with a cue that has fired, so if the show didn't fire it, a hand did.
 fn Panel.entry_state(self, entry: ShowEntry) -> EntryState {
+  if entry.state is :fired_by_show(_) { return entry.state }
   if @cue_state(entry.cue) == :fired { :fired_by_hand } else { entry.state }
 }
 

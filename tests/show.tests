@@ -133,10 +133,19 @@ fn press_until(edit panel: Panel, ms: Int) -> Duration {
   ms * 1ms
 }
 
-// Runs the steps with the usual script started at 10,000.
-fn with_show(steps: fn(edit Panel) fails Refusal) {
+fn advance(edit panel: Panel, ms: Int) -> List<CueId> {
+  panel.advance_show(press_until(edit panel, ms))
+}
+
+// Starts the usual script at 10,000, where it fires A.
+fn start(edit panel: Panel) {
+  panel.start_show(press_until(edit panel, 10_000))
+  expect panel.advance_show(10s) == [a]
+}
+
+fn with_show<E: Shown>(steps: fn(edit Panel) fails E) {
   with_script((edit panel, edit _held) => {
-    panel.start_show(press_until(edit panel, 10_000))
+    start(edit panel)
     steps(edit panel)
   })
 }
@@ -219,5 +228,142 @@ test "a key that's removed with an earlier time holds the show at the panel's la
     panel.turn_key_on(11_500ms)
     expect panel.resume_show(11_400ms) fails :out_of_order
     expect reading(panel) == (:held(:key), 1000)
+  })
+}
+
+// Advancing
+
+test "a show fires each cue from its time until 250 ms after, and skips it after that" {
+  with_show((edit panel) => {
+    expect advance(edit panel, 10_999).is_empty()
+    expect advance(edit panel, 11_000) == [d, b]
+    expect advance(edit panel, 11_000).is_empty()
+    expect advance(edit panel, 13_250) == [c]
+    expect state_of(panel, c) == :fired_by_show(3250ms)
+    expect advance(edit panel, 15_251).is_empty()
+    expect state_of(panel, e) == :skipped(:late) and reading(panel) == (:over, 5251)
+    expect panel.rail_state(0) == :fired and panel.rail_state(1) == :armed
+
+    panel.fire(e, 15_300ms)
+    expect state_of(panel, e) == :fired_by_hand and reading(panel) == (:over, 5251)
+    expect panel.start_show(15_300ms) fails :show_over
+  })
+}
+
+test "a press after a long gap fires nothing, and the show goes on from where it held" {
+  with_show((edit panel) => {
+    expect panel.advance_show(11s) == [d, b]
+    panel.press_dead_man(30s)
+    expect reading(panel) == (:held(:dead_man), 2000)
+    expect advance(edit panel, 31_000).is_empty()
+    panel.resume_show(31s)
+    expect advance(edit panel, 31_999).is_empty()
+    expect advance(edit panel, 32_000) == [c]
+  })
+}
+
+test "an advance that finds the press too old leaves even late entries waiting" {
+  with_show((edit panel) => {
+    expect panel.advance_show(12s).is_empty()
+    expect reading(panel) == (:held(:dead_man), 2000) and state_of(panel, d) == :waiting
+
+    panel.press_dead_man(13s)
+    panel.resume_show(13s)
+    expect advance(edit panel, 13_000).is_empty()
+    expect state_of(panel, d) == :skipped(:late) and state_of(panel, c) == :waiting
+  })
+}
+
+test "a cue that fire would refuse is skipped with that reason, and never retried" {
+  with_script(armed_rails: 1, failed: b, steps: (edit panel, edit held) => {
+    start(edit panel)
+    expect advance(edit panel, 11_000).is_empty()
+    expect state_of(panel, d) == :skipped(:refused(:not_armed))
+    expect state_of(panel, b) == :skipped(:refused(:continuity_failed))
+    expect panel.show_state() == :running and blocked(panel) == [(e, :not_armed)]
+
+    panel.fire_despite_failed_test(b, 11_100ms)
+    expect state_of(panel, b) == :fired_by_hand
+
+    held.push(panel.arm(1, 11_100ms))
+    panel.record_test(d, :passed, 11_100ms)
+    expect advance(edit panel, 11_100).is_empty()
+    expect advance(edit panel, 13_000) == [c]
+  })
+}
+
+test "a cue that's late and would be refused is skipped as late" {
+  with_script(armed_rails: 1, steps: (edit panel, edit _held) => {
+    start(edit panel)
+    expect advance(edit panel, 11_251).is_empty()
+    expect state_of(panel, d) == :skipped(:late)
+  })
+}
+
+test "removing the key holds the show, and putting it back doesn't resume it" {
+  with_script((edit panel, edit held) => {
+    start(edit panel)
+    panel.remove_key(press_until(edit panel, 10_500))
+    expect reading(panel) == (:held(:key), 500)
+    expect panel.resume_show(press_until(edit panel, 11_000)) fails :key_off
+
+    panel.turn_key_on(press_until(edit panel, 20_000))
+    for rail in 0..2 {
+      panel.disarm(held.remove(0), 20s)
+      held.push(panel.arm(rail, 20s))
+    }
+
+    for cue in [b, c] { panel.record_test(cue, :passed, 20s) }
+    expect reading(panel) == (:held(:key), 500)
+    panel.resume_show(press_until(edit panel, 21_000))
+    expect advance(edit panel, 21_500) == [b]
+    expect state_of(panel, d) == :skipped(:refused(:untested))
+  })
+}
+
+test "the show passes over a cue that was fired by hand" {
+  with_show((edit panel) => {
+    panel.fire(c, press_until(edit panel, 10_500))
+    panel.press_dead_man(11s)
+    expect panel.advance_show(10_900ms) fails :out_of_order
+    expect state_of(panel, d) == :waiting and state_of(panel, b) == :waiting
+    expect advance(edit panel, 11_200) == [d, b]
+    expect advance(edit panel, 13_000).is_empty()
+    expect state_of(panel, c) == :fired_by_hand
+    expect advance(edit panel, 15_000) == [e]
+    expect panel.show_state() == :over
+  })
+}
+
+test "a show is over once its last waiting cue is fired by hand" {
+  is_held = each(false, true)
+  with_show((edit panel) => {
+    if is_held { panel.hold_show(10_100ms) }
+    for cue in [e, d, c] { panel.fire(cue, 10_100ms) }
+    expect panel.show_state() != :over
+    panel.record_test(b, :failed, 10_100ms)
+    panel.fire_despite_failed_test(b, 10_100ms)
+    expect advance(edit panel, 11_000).is_empty()
+    expect reading(panel) == (:over, 100)
+  })
+}
+
+test "a script whose cues are all fired by hand is over before it starts" {
+  with_script((edit panel, edit _held) => {
+    panel.press_dead_man(1s)
+    for cue in [a, b, c, d, e] { panel.fire(cue, 1s) }
+    expect reading(panel) == (:over, 0)
+    expect panel.start_show(1s) fails :show_over
+  })
+}
+
+test "an advance with no running show only moves the time" {
+  var bare = Panel.new(1, [])
+  expect bare.advance_show(2s).is_empty()
+  expect bare.advance_show(1s) fails :out_of_order
+
+  with_script((edit panel, edit _held) => {
+    expect advance(edit panel, 10_100).is_empty()
+    expect reading(panel) == (:ready, 0) and panel.latest_time == 10_100ms
   })
 }
