@@ -78,13 +78,14 @@ HoldCause is Shown {
 }
 
 // Why a show skipped an entry. `refused` holds what `fire` would have said.
-pub type SkipReason = late | refused(Refusal)
+pub type SkipReason = late | refused(Refusal) | stopped
 
 SkipReason is Shown {
   fn text(self) -> Text {
     match self {
       :late => "the cue would have been more than a quarter of a second late"
       :refused(reason) => reason.text()
+      :stopped => "the show was stopped"
     }
   }
 }

@@ -47,4 +47,5 @@ fn skip_wording(reason: SkipReason) -> Text { "{reason}" }
 test skip_wording {
   :late                => "the cue would have been more than a quarter of a second late"
   :refused(:not_armed) => "the rail isn't armed"
+  :stopped             => "the show was stopped"
 }

@@ -100,6 +100,13 @@ pub fn Panel.resume_show(edit self, at: Duration) fails Refusal {
   @run_show(at)
 }
 
+// Ends a running or held show for good, and skips its waiting entries. That's never refused,
+// whatever the time. It disarms nothing.
+pub fn Panel.stop_show(edit self, at: Duration) {
+  @advance_time(at)
+  while @show.is_in_progress() { @show.settle_next(:skipped(:stopped), @rails) }
+}
+
 fn Panel.run_show(edit self, now: Duration) fails Refusal {
   if not @is_key_on { fail :key_off }
   if not @has_recent_press(now) { fail :no_recent_press }

@@ -367,3 +367,63 @@ test "an advance with no running show only moves the time" {
     expect reading(panel) == (:ready, 0) and panel.latest_time == 10_100ms
   })
 }
+
+// Stopping
+
+test "a show is held with an earlier time, resumed, stopped and replaced" {
+  with_show((edit panel) => {
+    _ = press_until(edit panel, 11_000)
+    panel.hold_show(10_200ms)
+    expect reading(panel) == (:held(:operator), 1000)
+    expect advance(edit panel, 12_000).is_empty()
+    panel.resume_show(press_until(edit panel, 20_000))
+    expect advance(edit panel, 20_100) == [d, b]
+    expect [d, b].all(cue => state_of(panel, cue) == :fired_by_show(1100ms))
+
+    panel.stop_show(20_200ms)
+    expect [c, e].all(cue => state_of(panel, cue) == :skipped(:stopped))
+    expect reading(panel) == (:over, 1200)
+    expect panel.rail_state(0) == :armed and panel.rail_state(1) == :armed
+    expect panel.start_show(20_200ms) fails :show_over
+    expect panel.resume_show(20_200ms) fails :not_held
+
+    expect panel.load_script(script([(a, 0)])) fails :bad_entry(0, :already_fired)
+    panel.load_script(script([(c, 0)]))
+    expect reading(panel) == (:ready, 0) and cues_of(panel) == [c]
+    expect state_of(panel, c) == :waiting
+  })
+}
+
+test "stopping with an earlier time skips just the waiting entries, running or held" {
+  is_held = each(false, true)
+  with_show((edit panel) => {
+    panel.fire(c, press_until(edit panel, 11_500))
+    if is_held { panel.hold_show(11_500ms) }
+    panel.stop_show(10_200ms)
+    expect reading(panel) == (:over, 1500) and panel.latest_time == 11_500ms
+
+    panel.fire(b, 11_600ms)
+    expect panel.show_entries().map(entry => entry.state) == [
+      :fired_by_show(0s),
+      :skipped(:stopped),
+      :fired_by_hand,
+      :fired_by_hand,
+      :skipped(:stopped),
+    ]
+  })
+}
+
+test "with no show to act on, holding and stopping only move the time" {
+  var bare = Panel.new(1, [])
+  bare.hold_show(1s)
+  expect bare.show_state() == :no_script and bare.latest_time == 1s
+  bare.stop_show(2s)
+  expect bare.show_state() == :no_script and bare.latest_time == 2s
+
+  with_script((edit panel, edit _held) => {
+    panel.hold_show(1s)
+    panel.stop_show(2s)
+    expect reading(panel) == (:ready, 0) and panel.latest_time == 2s
+    start(edit panel)
+  })
+}
