@@ -427,3 +427,31 @@ test "with no show to act on, holding and stopping only move the time" {
     start(edit panel)
   })
 }
+
+// At full size
+
+test "10,000 cues over twenty minutes each fire at exactly their show time" {
+  class = IgniterClass.new(Microamps(200_000))
+  var panel = Panel.new(1, List.filled(250, List.filled(40, class)))
+  cues = panel.cues()
+  panel.load_script(script(List.filled_by(cues.size, index => (cues[index], index * 120))))
+  panel.turn_key_on(0s)
+
+  var held = List<ArmedRail>()
+  {
+    for rail in 0..250 { held.push(panel.arm(rail, 0s)) }
+    for cue in cues { panel.record_test(cue, :passed, 0s) }
+    panel.start_show(press_until(edit panel, 10_000))
+    for ms in 0..1_200_000 by 10 {
+      fired = advance(edit panel, 10_000 + ms)
+      expect fired == if ms % 120 == 0 { [cues[ms / 120]] } else { [] }
+    }
+  } catch reason {
+    panic("refused: {reason}")
+  }
+
+  for armed in take held { panel.disarm(take armed, 1h) }
+  expect panel.show_state() == :over
+  expect panel.show_entries().count(entry => entry.state == :fired_by_show(entry.show_time))
+    == 10_000
+}
