@@ -2,7 +2,8 @@
 
 The interlock rules of a fireworks firing panel, as a Stet package: key, arm, continuity test, fire.
 You report what the operator does, and when. It says which cues may be tested, at what current, and
-which may fire. It reads no clock and drives no hardware, so firmware and simulators can share it.
+which may fire, and it can run a timed script. It reads no clock and drives no hardware, so firmware
+and simulators can share it.
 
 Add it to your project, where DIR is this folder:
 
@@ -38,7 +39,8 @@ fn main() {
 demo/main.stet is an event loop with several rails. Run it with `stet run demo/main.stet`.
 
 ## Calls
-Rails and cues count from 0. A refused call fails with a `Refusal`, which prints as a sentence.
+Rails and cues count from 0. A refused call fails with a `Refusal`, or for a script a
+`ScriptRefusal`. Those print as sentences, as do the reasons for a hold and a skip.
 
 A time is a Duration since a start that you choose, such as power-on, on a clock that doesn't stop,
 go back or wrap. **If the times stop rising, a dead-man press never gets old.** That also happens
@@ -48,7 +50,7 @@ microseconds since 1970.
 | Call | What it does |
 |-|-|
 | `turn_key_on(at)` | Lets rails be armed. |
-| `remove_key(at)` | Disarms every rail. It's never refused. |
+| `remove_key(at)` | Disarms every rail, and holds a running show. It's never refused. |
 | `arm(rail, at)` | Arms a rail, and returns an `ArmedRail` that you have to hand back. |
 | `disarm(take armed, at)` | Turns the arm switch off. The rail ends as fired if all its cues were, and otherwise as disarmed. |
 | `testable_cues()`, `test_current(cue)` | Say which cues may be tested, and at what current: a fifth of the no-fire current, up to 50 mA. |
@@ -58,6 +60,31 @@ microseconds since 1970.
 | `fire(cue, at)` | Records a cue that passed its test as fired. |
 | `fire_despite_failed_test(cue, at)` | The same, and also accepts a cue that failed its test. |
 | `cues()`, `rail_state(rail)`, `cue_state(cue)`, `igniter_class(cue)` | Read the panel, for a display. |
+
+## Running a scripted show
+Start from demo/scripted_show.stet, a whole show in one file. Run it with
+`stet run demo/scripted_show.stet`. It loads a script, arms and tests the rails, checks the script
+and starts. Then, many times a second, it reports the switches, calls `advance_show` and lights the
+cues that come back.
+
+| Call | What it does |
+|-|-|
+| `load_script(entries)` | Takes a `ScriptEntry { cue, show_time }` for each cue, in any order. Ties fire as listed. It's refused while a show is running or held, if it's empty, or for a cue that doesn't exist, has fired or is listed again, or a negative time. |
+| `check_script()` | Lists the waiting entries that couldn't fire as things stand, and why. It ignores the dead-man and the time. |
+| `start_show(at)`, `resume_show(at)` | Start a ready script, or restart a held show. Both need the key on and a press under 2000 ms old. |
+| `advance_show(at)` | Settles each waiting entry whose time has come, and returns the cues to light. It skips for good an entry that's over 250 ms late, or that `fire` would refuse. |
+| `hold_show(at)` | Holds a running show, and stops its clock. It's never refused. |
+| `stop_show(at)` | Ends a running or held show, and skips its waiting entries. It's never refused. |
+| `show_state()`, `show_clock()` | Read the show as of the latest report: `:no_script`, `:ready`, `:running`, `:held(cause)` or `:over`. |
+| `show_entries()` | Lists the entries in firing order, each `:waiting`, `:fired_by_show(show_time)`, `:fired_by_hand` or `:skipped(reason)`. |
+
+- A show also holds when the key is removed, and at the instant that the last press becomes 2000 ms
+  old. Only `resume_show` restarts it, so call that only when the operator asks.
+- A show runs whether or not its rails are armed, and skips the cues that can't fire. So call
+  `check_script` before you start or resume, above all once the key has been removed.
+- Testing, arming and firing by hand work during a show too. The show never uses the marked function.
+- A show is over once no entry is waiting. That disarms nothing, and **a skipped cue is still live.**
+  Read `show_entries` before you load the next script, which replaces them.
 
 ## Forbidding cues that failed their test
 `fire_despite_failed_test` is the marked function. To forbid it, make the `limits` block in the

@@ -3,6 +3,7 @@
 set -e
 
 readme=$PWD/README.md
+example_show=$PWD/demo/scripted_show.stet
 work=$(mktemp -d)
 trap 'rm -rf "$work"' EXIT
 mkdir "$work/package"
@@ -142,6 +143,12 @@ echo "the README's example runs under the ban, and is proved not to panic"
 stet prove > prove.log 2>&1 || { cat prove.log; exit 1; }
 prints "$(printf 'testing at 40000 microamps\nfire')"
 
+echo "the example show runs under the ban too"
+sed 's|^import firing_panel|import pyro/firing_panel|' "$example_show" > src/main.stet
+builds
+tmp/main > run.log
+[ "$(grep -c FIRED run.log)" = 3 ] || { cat run.log; exit 1; }
+
 echo "an armed rail can't be forgotten"
 program "$fire"
 is_rejected_as not-finished
@@ -187,7 +194,8 @@ echo "nor taken apart in place of disarming"
 program "firing_panel.ArmedRail { rail, .. } = take armed" 'Console.print("{rail}")'
 is_rejected_as not-yours
 
-for change in 'id = 2' 'is_key_on = true' 'last_press = 1s' 'latest_time = none' 'rails.clear()'; do
+for change in 'id = 2' 'is_key_on = true' 'last_press = 1s' 'latest_time = none' 'rails.clear()' \
+  'show.clock = 1s'; do
   echo "a panel can't be changed except by a report, as by $change"
   program "panel.$change" "$disarm"
   is_rejected_as private-field

@@ -1,0 +1,96 @@
+// A short scripted show, from loading to clearing the site. Halfway through, the operator lets go
+// of the dead-man switch for twenty seconds. Firmware would have the same loop, with a real clock
+// and real switches.
+import firing_panel {
+  ArmedRail, Continuity, CueId, EntryState, IgniterClass, Microamps, Panel, ScriptEntry,
+}
+
+const comet = CueId { rail: 0, position: 0 }
+const peony = CueId { rail: 0, position: 1 }
+const willow = CueId { rail: 0, position: 2 }
+const finale = CueId { rail: 1, position: 0 }
+
+const script = [
+  ScriptEntry { cue: comet, show_time: 0s },
+  ScriptEntry { cue: peony, show_time: 1s },
+  ScriptEntry { cue: willow, show_time: 4s },
+  ScriptEntry { cue: finale, show_time: 5s },
+]
+
+fn label(cue: CueId) -> Text { "cue {cue.rail}.{cue.position}" }
+
+fn say(at: Duration, line: Str) { Console.print("{at.float_seconds().to_fixed(1)}s  {line}") }
+
+// These stand in for the hardware. The peony has a loose wire.
+fn has_continuity(cue: CueId, _current: Microamps) -> Bool { cue != peony }
+fn is_dead_man_down(now: Duration) -> Bool { now <= 11s or now >= 31s }
+fn is_start_pressed(now: Duration) -> Bool { now == 10s }
+fn is_resume_pressed(now: Duration) -> Bool { now == 32s }
+fn light(cue: CueId, now: Duration) { say(now, "{label(cue)} FIRED") }
+
+fn prepare(edit panel: Panel, edit armed_rails: List<ArmedRail>) {
+  panel.turn_key_on(0s)
+  for rail in 0..2 { armed_rails.push(panel.arm(rail, 1s)) }
+  for allowed in panel.testable_cues() {
+    outcome: Continuity = if has_continuity(allowed.cue, allowed.current) {
+      :passed
+    } else {
+      :failed
+    }
+
+    panel.record_test(allowed.cue, outcome, 2s)
+  }
+
+  for blocked in panel.check_script() {
+    say(2s, "{label(blocked.cue)} can't fire: {blocked.reason}")
+  }
+}
+
+// Call this many times a second, since a cue that's over 250 ms late is skipped.
+fn tick(edit panel: Panel, now: Duration) {
+  // Report only a real press, and resume only when the operator asks.
+  if is_dead_man_down(now) { panel.press_dead_man(now) }
+  if is_start_pressed(now) { panel.start_show(now) }
+  if is_resume_pressed(now) { panel.resume_show(now) }
+  for cue in panel.advance_show(now) { light(cue, now) }
+}
+
+fn describe_show(panel: Panel) -> Text {
+  match panel.show_state() {
+    :no_script => "no script"
+    :ready => "ready"
+    :running => "running"
+    :held(cause) => "held at {panel.show_clock()}: {cause}"
+    :over => "over"
+  }
+}
+
+fn describe_entry(state: EntryState) -> Text {
+  match state {
+    :waiting => "is STILL LIVE"
+    :fired_by_show(show_time) => "was fired at show time {show_time}"
+    :fired_by_hand => "was fired by hand"
+    :skipped(reason) => "is STILL LIVE: {reason}"
+  }
+}
+
+fn main() {
+  class = IgniterClass.new(Microamps(200_000))  // Take the real figure from the data sheet.
+  var panel = Panel.new(1, [[class, class, class], [class]])
+  panel.load_script(script)
+
+  var armed_rails = List<ArmedRail>()
+  prepare(edit panel, edit armed_rails) catch reason { say(2s, "refused: {reason}") }
+  for ms in 10_000..40_000 by 10 {
+    now = ms * 1ms
+    before = panel.show_state()
+    tick(edit panel, now) catch reason { say(now, "refused: {reason}") }
+    if panel.show_state() != before { say(now, describe_show(panel)) }
+  }
+
+  // A show that ends doesn't disarm anything.
+  for armed in take armed_rails { panel.disarm(take armed, 40s) }
+  for entry in panel.show_entries() {
+    Console.print("{label(entry.cue)} {describe_entry(entry.state)}")
+  }
+}
