@@ -64,11 +64,18 @@ pub unique type Panel {
   }
 
   // Nothing else disarms a rail, or clears a test result.
-  claim every pub method except [arm, disarm, remove_key, fire, fire_despite_failed_test] {
+  claim every pub method except [
+    arm,
+    disarm,
+    remove_key,
+    fire,
+    fire_despite_failed_test,
+    advance_show,
+  ] {
     every rail: Int { @rail_state(rail) == (old self).rail_state(rail) }
   }
 
-  claim every pub method except [arm, record_test, fire, fire_despite_failed_test] {
+  claim every pub method except [arm, record_test, fire, fire_despite_failed_test, advance_show] {
     every cue: CueId { @cue_state(cue) == (old self).cue_state(cue) }
   }
 
@@ -102,7 +109,7 @@ pub unique type Panel {
   }
 
   // Nothing else fires a cue, or forgets that one was fired.
-  claim every pub method except [fire, fire_despite_failed_test] {
+  claim every pub method except [fire, fire_despite_failed_test, advance_show] {
     every cue: CueId { @has_fired(cue) == (old self).has_fired(cue) }
   }
 
@@ -124,6 +131,9 @@ pub unique type Panel {
   claim every pub method {
     every cue: CueId { @igniter_class(cue) == (old self).igniter_class(cue) }
   }
+
+  // A show is over exactly when it has got past its last entry.
+  claim @show.is_in_step()
 
 // Stands for an arm switch that's on. It can't be copied or dropped, so code that arms a rail only
 // compiles if every path hands this back to `disarm`.

@@ -1,6 +1,6 @@
 // Rules about whole sequences of reports. This file is only here for its proofs, and the package's
 // users can't call it.
-import ./firing_panel { ArmedRail, Continuity, CueId, Panel }
+import ./firing_panel { ArmedRail, Continuity, CueId, Panel, ScriptEntry }
 
 // `disarm` holds the position of an ArmedRail among those that the caller has.
 pub type Report =
@@ -12,6 +12,12 @@ pub type Report =
   | press
   | fire(CueId)
   | fire_anyway(CueId)
+  | load(List<ScriptEntry>)
+  | start
+  | advance
+  | hold
+  | resume
+  | stop
 
 // Makes a report, and carries on if it's refused.
 fn send(edit panel: Panel, edit held: List<ArmedRail>, report: Report, at: Duration) {
@@ -25,6 +31,12 @@ fn send(edit panel: Panel, edit held: List<ArmedRail>, report: Report, at: Durat
       :press => panel.press_dead_man(at)
       :fire(cue) => panel.fire(cue, at)
       :fire_anyway(cue) => panel.fire_despite_failed_test(cue, at)
+      :load(script) => panel.load_script(script)
+      :start => panel.start_show(at)
+      :advance => { _ = panel.advance_show(at) }
+      :hold => panel.hold_show(at)
+      :resume => panel.resume_show(at)
+      :stop => panel.stop_show(at)
     }
   } catch _ {}
 }
@@ -39,6 +51,7 @@ pub fn stale_press_fires_nothing(
   later: [(Report, Duration)],
 ) {
   require panel.last_press is some(press) and first_at - press >= 2000ms
+  require first is not :load(_)  // Loading has no time.
   require first != :press and later.all(((report, _)) => report != :press)
   claim every cue: CueId { panel.has_fired(cue) == (old panel).has_fired(cue) }
 

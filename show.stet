@@ -67,11 +67,31 @@ pub fn Panel.start_show(edit self, at: Duration) fails Refusal {
 // Settles each waiting entry whose show time has come, and returns the cues that it recorded as
 // fired, in order. Send the firing current to just those, straight away.
 pub fn Panel.advance_show(edit self, at: Duration) -> List<CueId> fails Refusal {
+  claim if (old self).is_late(at) { fails :out_of_order } else { succeeds }
+  claim if fails { @rails == old @rails and @show == old @show }
+  claim @latest_time == (old self).time_after(at)
+
+  // It fires only what `fire` would have accepted, and returns each cue that it fired, once.
+  claim if succeeds {
+    every cue in result { (old self).may_fire(cue, at) }
+  }
+
+  claim if succeeds { @differs_by_firing(old self, result) }
+  claim if succeeds {
+    every later in 0..result.size { not result[..later].has(result[later]) }
+  }
+
   @advance_time(at)
   if @is_out_of_order(at) { fail :out_of_order }
 
   var fired = List<CueId>()
   while @show.due_entry() is some(entry) {
+    invariant every cue in fired { (old self).may_fire(cue, at) }
+    invariant @differs_by_firing(old self, fired)
+    invariant every later in 0..fired.size { not fired[..later].has(fired[later]) }
+    invariant every rail: Int { @is_switch_on(rail) == (old self).is_switch_on(rail) }
+    invariant every cue: CueId { @igniter_class(cue) == (old self).igniter_class(cue) }
+
     if @show.clock - entry.show_time > max_lateness {
       @show.settle_next(:skipped(:late), @rails)
     } else if @fire_refusal(entry.cue, at) is some(reason) {
@@ -108,6 +128,8 @@ pub fn Panel.stop_show(edit self, at: Duration) {
 }
 
 fn Panel.run_show(edit self, now: Duration) fails Refusal {
+  proved require @show.state is :ready | :held(_), @latest_time == now
+
   if not @is_key_on { fail :key_off }
   if not @has_recent_press(now) { fail :no_recent_press }
   @show.state = :running
@@ -132,12 +154,16 @@ fn Show.hold(edit self, cause: HoldCause) {
 }
 
 fn Show.due_entry(self) -> ShowEntry? {
+  proved require @is_in_step()
+
   if @state != :running { return none }
   entry = @entries[@next]
   if entry.show_time <= @clock { entry } else { none }
 }
 
 fn Show.settle_next(edit self, state: EntryState, rails: [Rail]) {
+  require @next < @entries.size
+
   @entries[@next].state = state
   @next += 1
   @move_to_waiting(rails)
@@ -181,4 +207,24 @@ pub fn Panel.check_script(self) -> List<BlockedEntry> {
 fn Panel.obstacle(self, cue: CueId) -> Refusal? {
   found = @live_cue(cue) catch reason { return reason }
   found.fire_refusal()
+}
+
+// The claims above are written in terms of these definitions, which are never compiled.
+
+spec fn Show.is_in_step(self) -> Bool {
+  @next <= @entries.size
+    and (@state == :no_script) == @entries.is_empty()
+    and (@state == :over) == (0 < @next == @entries.size)
+}
+
+// The given cues have fired, and every other is as it was. So is every rail, unless it was armed
+// and its last cue is among them.
+pub spec fn Panel.differs_by_firing(self, before: Panel, fired: [CueId]) -> Bool {
+  (every cue: CueId {
+    @cue_state(cue) == if fired.has(cue) { some(CueState.fired) } else { before.cue_state(cue) }
+  })
+    and every rail: Int {
+      @rail_state(rail) == before.rail_state(rail)
+        or (before.rail_state(rail) == :armed and @rail_state(rail) == :fired)
+    }
 }
