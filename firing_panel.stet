@@ -132,8 +132,27 @@ pub unique type Panel {
     every cue: CueId { @igniter_class(cue) == (old self).igniter_class(cue) }
   }
 
-  // A show is over exactly when it has got past its last entry.
+  // The show's place in its script is the first entry that's waiting, and it's over if there's
+  // none.
   claim @show.is_in_step()
+  claim @is_at_first_waiting_entry()
+
+  // The script is in order of show time, with no cue twice, and changes only by loading.
+  claim is_sound_script(@show.entries)
+  claim every entry in @show.entries { @has_cue(entry.cue) }
+  claim every pub method except [load_script] { is_same_script(@show.entries, old @show.entries) }
+
+  // An entry reads as fired by the show only if its cue fired, and did so on time.
+  claim every entry in @show.entries {
+    if entry.state is :fired_by_show(clock) {
+      @has_fired(entry.cue) and 0ms <= clock - entry.show_time <= 250ms
+    }
+  }
+
+  // Only advancing and stopping settle an entry.
+  claim every pub method except [load_script, advance_show, stop_show] {
+    @show.entries == old @show.entries
+  }
 
 // Stands for an arm switch that's on. It can't be copied or dropped, so code that arms a rail only
 // compiles if every path hands this back to `disarm`.

@@ -32,11 +32,39 @@ type Show {
 // Replaces the last script and its results. The entries may be in any order, and those with the
 // same show time fire as they're listed.
 pub fn Panel.load_script(edit self, script: [ScriptEntry]) fails ScriptRefusal {
+  claim succeeds
+    == ((old self).show_state() is :no_script | :ready | :over
+      and script.size > 0
+      and (old self).are_good(script, script.size))
+  claim if fails reason {
+    (old self).is_true_of_script(reason, script) and @show == old @show
+  }
+
+  claim if succeeds { @show_state() == :ready and @show_clock() == 0s }
+  claim if succeeds { @show.entries.size == script.size }
+  claim if succeeds {
+    every entry in script {
+      @show.entries.has(ShowEntry { cue: entry.cue, show_time: entry.show_time, state: :waiting })
+    }
+  }
+
+  claim if succeeds {
+    every entry in @show.entries { @reading(entry) == :waiting }
+  }
+
+  claim @rails == old @rails and @latest_time == old @latest_time
+
   if @show.is_in_progress() { fail :show_in_progress }
   if script.is_empty() { fail :empty }
 
   var listed = Set<CueId>()
   for index, entry in script {
+    invariant every cue: CueId {
+      listed.has(cue) == script[..index].any(earlier => earlier.cue == cue)
+    }
+
+    invariant @are_good(script, index)
+
     state = @cue_state(entry.cue) else fail :bad_entry(index, :no_such_cue)
     if state == :fired { fail :bad_entry(index, :already_fired) }
     if listed.has(entry.cue) { fail :bad_entry(index, :listed_again) }
@@ -88,6 +116,7 @@ pub fn Panel.advance_show(edit self, at: Duration) -> List<CueId> fails Refusal 
   while @show.due_entry() is some(entry) {
     invariant every cue in fired { (old self).may_fire(cue, at) }
     invariant @differs_by_firing(old self, fired)
+    invariant is_same_script(@show.entries, old @show.entries)
     invariant every later in 0..fired.size { not fired[..later].has(fired[later]) }
     invariant every rail: Int { @is_switch_on(rail) == (old self).is_switch_on(rail) }
     invariant every cue: CueId { @igniter_class(cue) == (old self).igniter_class(cue) }
@@ -124,7 +153,11 @@ pub fn Panel.resume_show(edit self, at: Duration) fails Refusal {
 // whatever the time. It disarms nothing.
 pub fn Panel.stop_show(edit self, at: Duration) {
   @advance_time(at)
-  while @show.is_in_progress() { @show.settle_next(:skipped(:stopped), @rails) }
+  while @show.is_in_progress() {
+    invariant is_same_script(@show.entries, old @show.entries)
+
+    @show.settle_next(:skipped(:stopped), @rails)
+  }
 }
 
 fn Panel.run_show(edit self, now: Duration) fails Refusal {
@@ -185,7 +218,17 @@ pub fn Panel.show_clock(self) -> Duration { @show.clock }
 
 // Lists the script's entries, in firing order.
 pub fn Panel.show_entries(self) -> List<ShowEntry> {
-  @show.entries.map(entry => ShowEntry { ..entry, state: @entry_state(entry) })
+  claim is_same_script(result, @show.entries)
+  claim every index in 0..result.size { result[index].state == @reading(@show.entries[index]) }
+  claim if result.is_empty() {
+    @show_state() == :no_script
+  } else {
+    (@show_state() == :over) == result.all(entry => entry.state != :waiting)
+  }
+
+  entries = @show.entries.map(entry => ShowEntry { ..entry, state: @entry_state(entry) })
+  prove if @show.next < entries.size { entries[@show.next].state == :waiting }
+  entries
 }
 
 // A script can't be loaded with a cue that has fired, so if the show didn't fire it, a hand did.
@@ -197,6 +240,17 @@ fn Panel.entry_state(self, entry: ShowEntry) -> EntryState {
 // Lists the waiting entries that couldn't fire as things stand, in firing order. It ignores the
 // dead-man switch and the time, so a crew can check a script before the show.
 pub fn Panel.check_script(self) -> List<BlockedEntry> {
+  claim every blocked in result { @is_true_of_cue(blocked.reason, blocked.cue, none) }
+  claim every blocked in result {
+    any entry in @show.entries {
+      (entry.cue, entry.show_time) == (blocked.cue, blocked.show_time) and @is_blocked(entry)
+    }
+  }
+
+  claim every entry in @show.entries {
+    if @is_blocked(entry) { result.any(blocked => blocked.cue == entry.cue) }
+  }
+
   @show_entries().filter_map(entry => {
     if entry.state != :waiting { return none }
     BlockedEntry { cue: entry.cue, show_time: entry.show_time, reason: try @obstacle(entry.cue) }
@@ -227,4 +281,70 @@ pub spec fn Panel.differs_by_firing(self, before: Panel, fired: [CueId]) -> Bool
       @rail_state(rail) == before.rail_state(rail)
         or (before.rail_state(rail) == :armed and @rail_state(rail) == :fired)
     }
+}
+
+// What has become of one of the show's stored entries.
+pub spec fn Panel.reading(self, entry: ShowEntry) -> EntryState {
+  if @has_fired(entry.cue) and entry.state is not :fired_by_show(_) {
+    :fired_by_hand
+  } else {
+    entry.state
+  }
+}
+
+spec fn Panel.is_at_first_waiting_entry(self) -> Bool {
+  every index, entry in @show.entries {
+    entry.state != :fired_by_hand
+      and (if index < @show.next { @reading(entry) != :waiting } else { entry.state == :waiting })
+      and (index != @show.next or not @has_fired(entry.cue))
+  }
+}
+
+pub spec fn is_sound_script(entries: [ShowEntry]) -> Bool {
+  every later in 0..entries.size {
+    every earlier in 0..later {
+      entries[earlier].show_time <= entries[later].show_time
+        and entries[earlier].cue != entries[later].cue
+    }
+  }
+}
+
+pub spec fn is_same_script(entries: [ShowEntry], others: [ShowEntry]) -> Bool {
+  entries.size == others.size and every index in 0..entries.size {
+    entries[index].cue == others[index].cue and entries[index].show_time == others[index].show_time
+  }
+}
+
+// Whether the first `count` entries that a script lists could be loaded.
+pub spec fn Panel.are_good(self, script: [ScriptEntry], count: Int) -> Bool {
+  every index, entry in script {
+    if index < count {
+      @has_cue(entry.cue)
+        and not @has_fired(entry.cue)
+        and entry.show_time >= 0s
+        and every earlier in 0..index { script[earlier].cue != entry.cue }
+    }
+  }
+}
+
+pub spec fn Panel.is_true_of_script(self, reason: ScriptRefusal, script: [ScriptEntry]) -> Bool {
+  match reason {
+    :show_in_progress => @show_state() is :running | :held(_)
+    :empty => script.size == 0
+    :bad_entry(index, problem) => {
+      index < script.size and @are_good(script, index) and match problem {
+        :no_such_cue => not @has_cue(script[index].cue)
+        :already_fired => @has_fired(script[index].cue)
+        :listed_again => any earlier in 0..index { script[earlier].cue == script[index].cue }
+        :negative_time => script[index].show_time < 0s
+      }
+    }
+  }
+}
+
+pub spec fn Panel.is_blocked(self, entry: ShowEntry) -> Bool {
+  @reading(entry) == :waiting
+    and not (@is_key_on
+      and @rail_state(entry.cue.rail) == :armed
+      and @cue_state(entry.cue) == :passed)
 }
