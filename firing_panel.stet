@@ -154,6 +154,42 @@ pub unique type Panel {
     @show.entries == old @show.entries
   }
 
+  // A show runs only with the key on and a recent press, and only the operator sets it running.
+  claim if @show_state() == :running {
+    @is_key_on and @latest_time is some(now) and @is_pressed(now)
+  }
+  claim every pub method except [start_show, resume_show] {
+    if @show_state() == :running { (old self).show_state() == :running }
+  }
+
+  // Its clock starts at zero, and follows the panel's time only while it runs.
+  claim if @show_state() == :ready { @show_clock() == 0s }
+  claim every pub method except [load_script] {
+    if @latest_time is some(now) { @show_clock() == (old self).show_clock_at(now) }
+  }
+
+  // Apart from the calls that act on it, a show changes only when the press gets too old, or when
+  // its last waiting cue fires.
+  claim every pub method except [
+    load_script,
+    start_show,
+    advance_show,
+    hold_show,
+    resume_show,
+    stop_show,
+    remove_key,
+  ] {
+    if @latest_time is some(now) {
+      @show_state() == (old self).show_state_at(now)
+        or (@show_state() == :over and @rails != old @rails)
+    }
+  }
+
+  // A held show stays just as it is, unless it's resumed or stopped, or a cue is fired by hand.
+  claim every pub method except [resume_show, stop_show, fire, fire_despite_failed_test] {
+    if (old self).show_state() is :held(_) { @show == old @show }
+  }
+
 // Stands for an arm switch that's on. It can't be copied or dropped, so code that arms a rail only
 // compiles if every path hands this back to `disarm`.
 pub unique type ArmedRail { pub readonly panel_id: Int, pub readonly rail: Size } must finish
@@ -163,6 +199,7 @@ pub unique type ArmedRail { pub readonly panel_id: Int, pub readonly rail: Size 
 pub fn Panel.new(id: Int, rails: [List<IgniterClass>]) -> Panel {
   claim result.id == id and not result.is_key_on
   claim result.last_press is none and result.latest_time is none
+  claim result.show_state() == :no_script and result.show_clock() == 0s
   claim every rail: Int { not result.is_switch_on(rail) }
   claim every rail: Int {
     result.rail_state(rail) == if 0 <= rail < rails.size { some(RailState.disarmed) } else { none }
@@ -253,6 +290,7 @@ pub fn Panel.remove_key(edit self, at: Duration) {
     }
   }
 
+  claim @show_state() == (old self).show_state_if_held(:key, at)
   claim @latest_time == (old self).time_after(at)
 
   @advance_time(at)

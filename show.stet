@@ -82,6 +82,11 @@ pub fn Panel.load_script(edit self, script: [ScriptEntry]) fails ScriptRefusal {
 
 // Starts the loaded script, with the show's clock at zero. Only `advance_show` fires its cues.
 pub fn Panel.start_show(edit self, at: Duration) fails Refusal {
+  claim succeeds == ((old self).show_state() == :ready and (old self).may_run_show(at))
+  claim if fails reason { @is_true_of_show(reason, at) }
+  claim @show_state() == if succeeds { :running } else { (old self).show_state_at(at) }
+  claim @latest_time == (old self).time_after(at)
+
   @advance_time(at)
   if @is_out_of_order(at) { fail :out_of_order }
   match @show.state {
@@ -99,6 +104,18 @@ pub fn Panel.advance_show(edit self, at: Duration) -> List<CueId> fails Refusal 
   claim if fails { @rails == old @rails and @show == old @show }
   claim @latest_time == (old self).time_after(at)
 
+  // It fires only while the show runs, and each cue within 250 ms after its show time.
+  claim if succeeds and (old self).show_state_at(at) != :running {
+    result.is_empty() and @show.entries == old @show.entries
+  }
+
+  claim if succeeds {
+    every cue in result { @was_just_fired_on_time(cue) }
+  }
+
+  claim @show_state() == (old self).show_state_at(at)
+    or ((old self).show_state_at(at) == :running and @show_state() == :over)
+
   // It fires only what `fire` would have accepted, and returns each cue that it fired, once.
   claim if succeeds {
     every cue in result { (old self).may_fire(cue, at) }
@@ -115,6 +132,16 @@ pub fn Panel.advance_show(edit self, at: Duration) -> List<CueId> fails Refusal 
   var fired = List<CueId>()
   while @show.due_entry() is some(entry) {
     invariant every cue in fired { (old self).may_fire(cue, at) }
+    invariant every cue in fired { @was_just_fired_on_time(cue) }
+    invariant if (old self).show_state_at(at) == :running {
+      @show_state() is :running | :over
+    } else {
+      @show_state() == (old self).show_state_at(at)
+        and fired.is_empty()
+        and @show.entries == old @show.entries
+        and @show.next == old @show.next
+    }
+
     invariant @differs_by_firing(old self, fired)
     invariant is_same_script(@show.entries, old @show.entries)
     invariant every later in 0..fired.size { not fired[..later].has(fired[later]) }
@@ -137,12 +164,20 @@ pub fn Panel.advance_show(edit self, at: Duration) -> List<CueId> fails Refusal 
 
 // Holds a running show. That's never refused, whatever the time.
 pub fn Panel.hold_show(edit self, at: Duration) {
+  claim @show_state() == (old self).show_state_if_held(:operator, at)
+  claim @latest_time == (old self).time_after(at)
+
   @advance_time(at)
   @show.hold(:operator)
 }
 
 // Restarts a held show, from where its clock stopped.
 pub fn Panel.resume_show(edit self, at: Duration) fails Refusal {
+  claim succeeds == ((old self).show_state() is :held(_) and (old self).may_run_show(at))
+  claim if fails reason { @is_true_of_show(reason, at) }
+  claim @show_state() == if succeeds { :running } else { (old self).show_state_at(at) }
+  claim @latest_time == (old self).time_after(at)
+
   @advance_time(at)
   if @is_out_of_order(at) { fail :out_of_order }
   if @show.state is not :held(_) { fail :not_held }
@@ -152,8 +187,23 @@ pub fn Panel.resume_show(edit self, at: Duration) fails Refusal {
 // Ends a running or held show for good, and skips its waiting entries. That's never refused,
 // whatever the time. It disarms nothing.
 pub fn Panel.stop_show(edit self, at: Duration) {
+  claim if (old self).show_state() is :running | :held(_) {
+    @show_state() == :over and @has_stopped_entries(old self, @show.entries.size)
+  } else {
+    @show == old @show
+  }
+
+  claim @latest_time == (old self).time_after(at)
+
   @advance_time(at)
   while @show.is_in_progress() {
+    invariant if (old self).show_state() is :running | :held(_) {
+      @show_state() is :running | :held(_) | :over
+    } else {
+      @show == old @show
+    }
+
+    invariant @has_stopped_entries(old self, @show.next)
     invariant is_same_script(@show.entries, old @show.entries)
 
     @show.settle_next(:skipped(:stopped), @rails)
@@ -347,4 +397,64 @@ pub spec fn Panel.is_blocked(self, entry: ShowEntry) -> Bool {
     and not (@is_key_on
       and @rail_state(entry.cue.rail) == :armed
       and @cue_state(entry.cue) == :passed)
+}
+
+pub spec fn Panel.is_pressed(self, now: Duration) -> Bool {
+  @last_press is some(press) and now - press < 2000ms
+}
+
+pub spec fn Panel.may_run_show(self, now: Duration) -> Bool {
+  @is_key_on and @is_pressed(now) and not @is_late(now)
+}
+
+// The show's state and its clock once the panel's time has reached `now`, if nothing else happens.
+pub spec fn Panel.show_state_at(self, now: Duration) -> ShowState {
+  if @show_state() == :running and not @is_pressed(now) { :held(:dead_man) } else { @show_state() }
+}
+
+pub spec fn Panel.show_clock_at(self, now: Duration) -> Duration {
+  if @show_state() == :running and @last_press is some(press) and @latest_time is some(latest) {
+    @show_clock() + (min(max(now, latest), press + 2000ms) - latest)
+  } else {
+    @show_clock()
+  }
+}
+
+pub spec fn Panel.show_state_if_held(self, cause: HoldCause, at: Duration) -> ShowState {
+  if @show_state_at(at) == :running { :held(cause) } else { @show_state_at(at) }
+}
+
+// Whether the reason for refusing to start or resume is true.
+pub spec fn Panel.is_true_of_show(self, reason: Refusal, now: Duration) -> Bool {
+  match reason {
+    :out_of_order => @is_late(now)
+    :key_off => not @is_key_on
+    :no_recent_press => not @is_pressed(now)
+    :no_script => @show_state() == :no_script
+    :already_started => @show_state() is :running | :held(_)
+    :show_over => @show_state() == :over
+    :not_held => @show_state() is not :held(_)
+    else => false
+  }
+}
+
+pub spec fn Panel.was_just_fired_on_time(self, cue: CueId) -> Bool {
+  any entry in @show.entries {
+    entry.cue == cue
+      and entry.state == :fired_by_show(@show_clock())
+      and 0ms <= @show_clock() - entry.show_time <= 250ms
+  }
+}
+
+// Of the first `count` entries, those that were waiting are skipped as stopped. The rest are as
+// they were.
+pub spec fn Panel.has_stopped_entries(self, before: Panel, count: Int) -> Bool {
+  @show.entries.size == before.show.entries.size and every index, entry in before.show.entries {
+    @show.entries[index].state
+      == if index < count and before.reading(entry) == :waiting {
+        :skipped(:stopped)
+      } else {
+        entry.state
+      }
+  }
 }
