@@ -116,6 +116,9 @@ pub fn Panel.advance_show(edit self, at: Duration) -> List<CueId> fails Refusal 
   claim @show_state() == (old self).show_state_at(at)
     or ((old self).show_state_at(at) == :running and @show_state() == :over)
 
+  // It settles just the waiting entries that are due, and skips none that it could have fired.
+  claim if succeeds { @has_advanced_entries(old self, at, @show.entries.size) }
+
   // It fires only what `fire` would have accepted, and returns each cue that it fired, once.
   claim if succeeds {
     every cue in result { (old self).may_fire(cue, at) }
@@ -142,6 +145,7 @@ pub fn Panel.advance_show(edit self, at: Duration) -> List<CueId> fails Refusal 
         and @show.next == old @show.next
     }
 
+    invariant @has_advanced_entries(old self, at, @show.next)
     invariant @differs_by_firing(old self, fired)
     invariant is_same_script(@show.entries, old @show.entries)
     invariant every later in 0..fired.size { not fired[..later].has(fired[later]) }
@@ -456,5 +460,38 @@ pub spec fn Panel.has_stopped_entries(self, before: Panel, count: Int) -> Bool {
       } else {
         entry.state
       }
+  }
+}
+
+// The same for an advance.
+pub spec fn Panel.has_advanced_entries(self, before: Panel, at: Duration, count: Int) -> Bool {
+  @show.entries.size == before.show.entries.size and every index, entry in before.show.entries {
+    if index < count and before.is_due(entry, at) {
+      before.is_right_outcome(@show.entries[index].state, entry, at)
+    } else {
+      @show.entries[index].state == entry.state
+    }
+  }
+}
+
+pub spec fn Panel.is_due(self, entry: ShowEntry, now: Duration) -> Bool {
+  @show_state_at(now) == :running
+    and @reading(entry) == :waiting
+    and entry.show_time <= @show_clock_at(now)
+}
+
+pub spec fn Panel.is_right_outcome(
+  self,
+  outcome: EntryState,
+  entry: ShowEntry,
+  now: Duration,
+) -> Bool {
+  clock = @show_clock_at(now)
+  if clock - entry.show_time > 250ms {
+    outcome == :skipped(:late)
+  } else if @may_fire(entry.cue, now) {
+    outcome == :fired_by_show(clock)
+  } else {
+    outcome is :skipped(:refused(reason)) and @is_true_of_cue(reason, entry.cue, now)
   }
 }
