@@ -104,7 +104,8 @@ pub fn Panel.advance_show(edit self, at: Duration) -> List<CueId> fails Refusal 
   claim if fails { @rails == old @rails and @show == old @show }
   claim @latest_time == (old self).time_after(at)
 
-  // It fires only while the show runs, and each cue within 250 ms after its show time.
+  // It fires only while the show runs, and each cue within 250 ms after its show time. So a backlog
+  // of cues never goes off at once.
   claim if succeeds and (old self).show_state_at(at) != :running {
     result.is_empty() and @show.entries == old @show.entries
   }
@@ -113,8 +114,11 @@ pub fn Panel.advance_show(edit self, at: Duration) -> List<CueId> fails Refusal 
     every cue in result { @was_just_fired_on_time(cue) }
   }
 
-  claim @show_state() == (old self).show_state_at(at)
-    or ((old self).show_state_at(at) == :running and @show_state() == :over)
+  claim if (old self).show_state_at(at) == :running {
+    @show_state() is :running | :over
+  } else {
+    @show_state() == (old self).show_state_at(at)
+  }
 
   // It settles just the waiting entries that are due, and skips none that it could have fired.
   claim if succeeds { @has_advanced_entries(old self, at, @show.entries.size) }
@@ -208,7 +212,6 @@ pub fn Panel.stop_show(edit self, at: Duration) {
     }
 
     invariant @has_stopped_entries(old self, @show.next)
-    invariant is_same_script(@show.entries, old @show.entries)
 
     @show.settle_next(:skipped(:stopped), @rails)
   }
@@ -463,7 +466,8 @@ pub spec fn Panel.has_stopped_entries(self, before: Panel, count: Int) -> Bool {
   }
 }
 
-// The same for an advance.
+// Of the first `count` entries, those that were due have the outcome that the rules give them. The
+// rest are as they were.
 pub spec fn Panel.has_advanced_entries(self, before: Panel, at: Duration, count: Int) -> Bool {
   @show.entries.size == before.show.entries.size and every index, entry in before.show.entries {
     if index < count and before.is_due(entry, at) {
