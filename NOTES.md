@@ -54,28 +54,22 @@ Each answer is what the package does today, and is the owner's to change.
   to test with.
 
 ### Shows
-- A script fires in order of show time, with ties as listed.
 - Loading replaces the last script and its results, and sets the show's clock to zero. It has no
   time, so it goes by the latest report.
 - Loading is refused, and changes nothing, while a show is running or held, or else if the script is
   empty, or else for its first bad entry as listed, counting from 0. An entry is bad if its cue
   doesn't exist, has fired or was listed earlier, or its time is negative. It's given the first of
   those reasons that applies.
-- The check lists the waiting entries that couldn't fire as things stand, whatever the dead-man and
-  the time.
-- Starting needs a ready script, and resuming a held show. Both need the key on and a press under
-  2000 ms old, and neither needs an armed rail.
 - The show's clock moves with the panel's time while the show runs, so any report moves it, even a
   refused one. Once the show is over, it stays where it ended.
-- An advance of a running show settles each waiting entry whose time has come. It skips one that's
-  over 250 ms late, or else one that `fire` would refuse, and fires the rest. A skip doesn't hold
-  the show, and is never retried.
+- An entry that's late, and that `fire` would also refuse, is skipped as late. A skip doesn't hold
+  the show.
 - An advance is refused only for being out of order, even if there's no show.
-- A running show is held by the operator, by removing the key, or at the instant that the last press
-  becomes 2000 ms old. That comes before any report with the same time. It reads as held by whichever
-  came first, and only resuming restarts it.
-- Stopping ends a running or held show, and skips its waiting entries as stopped, even those that
-  were already late. A show is also over once no entry is waiting.
+- A held show reads as held by whatever came first. A press that becomes 2000 ms old comes before
+  any report with the same time.
+- Entries that were due but not yet settled when a show held go on waiting. After a resume they
+  fire, unless they're over 250 ms late by the show's clock.
+- Stopping skips each waiting entry as stopped, even one that was already late.
 - Holding and stopping are never refused, act at the panel's latest time if theirs is earlier, and
   disarm nothing. A script that hasn't been started stays ready.
 - An entry whose cue is fired by hand reads so from then on, even if it had been skipped or the show

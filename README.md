@@ -82,9 +82,10 @@ cues that come back.
   old. Only `resume_show` restarts it, so call that only when the operator asks.
 - A show runs whether or not its rails are armed, and skips the cues that can't fire. So call
   `check_script` before you start or resume, above all once the key has been removed.
-- Testing, arming and firing by hand work during a show too. The show never uses the marked function.
-- A show is over once no entry is waiting. That disarms nothing, and **a skipped cue is still live.**
-  Read `show_entries` before you load the next script, which replaces them.
+- Testing, arming and firing by hand work during a show too. The show never uses the marked
+  function.
+- A show is over once no entry is waiting. That disarms nothing, and **a skipped cue is still
+  live.** Read `show_entries` before you load the next script, which replaces them.
 
 ## Forbidding cues that failed their test
 `fire_despite_failed_test` is the marked function. To forbid it, make the `limits` block in the
@@ -118,15 +119,34 @@ is saved, so after a restart a new panel doesn't know which cues fired or failed
 - `disarm` leaves its rail fired or disarmed, and a rail is fired only if all its cues are.
 - A report about one rail or cue leaves the other rails and cues as they were. An armed rail stays
   armed until it's disarmed, the key is removed or its last cue fires. Only arming clears a test
-  result, and a refused report changes nothing but the time.
+  result, and a refused report changes nothing but the time, which a running show follows.
 - The reason that a refusal gives is true, and `fire` gives the one that `fire_refusal` foretold.
 - A rail's arm switch has to be turned off between armings, even if the key was removed.
 - Once every `ArmedRail` has been handed back, no rail is armed. That's proved for two panels, even
   if they have the same id and are handed each other's.
 - Nothing in the package panics, if each `ArmedRail` goes back to the panel that it came from.
 
+Of a scripted show:
+- It fires a cue only while it's running, never before the cue's show time, and never more than
+  250 ms after it by the show's clock. It fires only what `fire` would accept at that moment.
+- An advance returns just the cues that it fired, each once. While the show runs, it fires each
+  waiting entry that's due, unless that's late or `fire` would refuse it. Then it skips the entry,
+  for a true reason, and no later advance retries it.
+- Only starting and resuming set it running, and both need the key on and a recent press. It's held
+  by the operator, by the key, or at the instant that the last press becomes 2000 ms old.
+- Its clock starts at zero, and moves with the panel's time only while it runs.
+- A held show stays held, with its clock still, until it's resumed or stopped, or its last waiting
+  cue is fired by hand.
+- Stopping a running or held show skips just its waiting entries. A show is over exactly when no
+  entry is waiting. An entry reads as fired by hand exactly when its cue has fired, but not by the
+  show.
+- A script loads unless a show is running or held, it's empty or it has a bad entry, and then the
+  first bad one is named. It's kept whole, in order of show time, and a refused load changes
+  nothing.
+- The check lists just the waiting entries that couldn't fire, each with a true reason.
+
 The proofs stop at the package's calls. Sending the right current, and only when it's allowed, is
-your code's job.
+your code's job. So is lighting a show's cues as soon as an advance returns them.
 
 ## What's checked in other ways
 **As your program is built.** Each `ArmedRail` has to be handed back on every path. You can't copy,
@@ -139,6 +159,8 @@ switch is off on this panel, unless the compiler catches it first. `can_take_bac
 it's accepted. Give each panel its own id: two with the same id and the same rail armed can swap
 theirs unnoticed, though each panel still has to get one.
 
-**Only by tests.** These are which reason a refusal gives if several are true, its wording, and that
-a venue's ban stops a build. Generated sequences of reports are also compared with a separate model.
+**Only by tests.** These are which reason a refusal or a skip gives if several are true, its
+wording, and that a venue's ban stops a build. So are that a script's ties fire as listed, that an
+advance and the check list their cues in firing order, and that a show of 10,000 cues runs quickly.
+Generated sequences of reports, with and without a show, are also compared with a separate model.
 test/interface.sh fails if the package gains a public call that the panel's claims wouldn't cover.
