@@ -156,18 +156,38 @@ pub fn Panel.advance_show(edit self, at: Duration) -> List<CueId> fails Refusal 
     invariant every rail: Int { @is_switch_on(rail) == (old self).is_switch_on(rail) }
     invariant every cue: CueId { @igniter_class(cue) == (old self).igniter_class(cue) }
 
-    if @show.clock - entry.show_time > max_lateness {
-      @show.settle_next(:skipped(:late), @rails)
-    } else if @fire_refusal(entry.cue, at) is some(reason) {
-      @show.settle_next(:skipped(:refused(reason)), @rails)
-    } else {
-      @rails[entry.cue.rail].mark_fired(entry.cue.position)
-      @show.settle_next(:fired_by_show(@show.clock), @rails)
-      fired.push(entry.cue)
-    }
+    if @fire_or_skip_next(at) { fired.push(entry.cue) }
   }
 
   fired
+}
+
+// Settles the entry that's due next, and returns whether it fired.
+fn Panel.fire_or_skip_next(edit self, now: Duration) -> Bool {
+  proved require @show.due_entry() is not none, @latest_time == now
+
+  spec index = old @show.next
+  spec due = (old @show).entries[index]
+
+  claim @show.has_settled_next(old @show)
+  claim (old self).is_right_outcome(@show.entries[index].state, due, now)
+  claim result == (@show.entries[index].state is :fired_by_show(_))
+  claim @differs_by_firing(old self, if result { [due.cue] } else { [] })
+  claim every rail: Int { @is_switch_on(rail) == (old self).is_switch_on(rail) }
+  claim every cue: CueId { @igniter_class(cue) == (old self).igniter_class(cue) }
+
+  entry = @show.entries[@show.next]
+  if @show.clock - entry.show_time > max_lateness {
+    @show.settle_next(:skipped(:late), @rails)
+    false
+  } else if @fire_refusal(entry.cue, now) is some(reason) {
+    @show.settle_next(:skipped(:refused(reason)), @rails)
+    false
+  } else {
+    @rails[entry.cue.rail].mark_fired(entry.cue.position)
+    @show.settle_next(:fired_by_show(@show.clock), @rails)
+    true
+  }
 }
 
 // Holds a running show. That's never refused, whatever the time.
@@ -253,6 +273,7 @@ fn Show.due_entry(self) -> ShowEntry? {
 
 fn Show.settle_next(edit self, state: EntryState, rails: [Rail]) {
   require @next < @entries.size
+  proved require @state != :no_script
 
   @entries[@next].state = state
   @next += 1
@@ -261,6 +282,12 @@ fn Show.settle_next(edit self, state: EntryState, rails: [Rail]) {
 
 // Passes over entries that were fired by hand, and ends the show if none is left waiting.
 fn Show.move_to_waiting(edit self, rails: [Rail]) {
+  proved require @next <= @entries.size, (@state == :no_script) == @entries.is_empty()
+  claim @entries == old @entries and @clock == old @clock and old @next <= @next <= @entries.size
+  claim every index in (old @next)..@next { cue_on(rails, @entries[index].cue)?.state == :fired }
+  claim @next == @entries.size or cue_on(rails, @entries[@next].cue)?.state != :fired
+  claim @state == if 0 < @next == @entries.size { :over } else { old @state }
+
   if @state == :no_script { return }
   while @next < @entries.size and cue_on(rails, @entries[@next].cue)?.state == :fired { @next += 1 }
   if @next == @entries.size { @state = :over }
@@ -326,6 +353,15 @@ spec fn Show.is_in_step(self) -> Bool {
   @next <= @entries.size
     and (@state == :no_script) == @entries.is_empty()
     and (@state == :over) == (0 < @next == @entries.size)
+}
+
+// The show has moved on, and no entry has changed but the one that was next.
+spec fn Show.has_settled_next(self, before: Show) -> Bool {
+  @next > before.next
+    and @clock == before.clock
+    and (@state == before.state or @state == :over)
+    and is_same_script(@entries, before.entries)
+    and every index, entry in before.entries { index == before.next or @entries[index] == entry }
 }
 
 // The given cues have fired, and every other is as it was. So is every rail, unless it was armed
