@@ -143,6 +143,7 @@ Of a scripted show:
 - A script loads unless a show is running or held, it's empty or it has a bad entry, and then the
   first bad one is named. It's kept whole, in order of show time, and a refused load changes
   nothing.
+- Advancing and stopping always come to an end.
 - The check lists just the waiting entries that couldn't fire, each with a true reason.
 
 The proofs stop at the package's calls. Sending the right current, and only when it's allowed, is

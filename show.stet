@@ -100,6 +100,7 @@ pub fn Panel.start_show(edit self, at: Duration) fails Refusal {
 // Settles each waiting entry whose show time has come, and returns the cues that it recorded as
 // fired, in order. Send the firing current to just those, straight away.
 pub fn Panel.advance_show(edit self, at: Duration) -> List<CueId> fails Refusal {
+  claim terminates
   claim if (old self).is_late(at) { fails :out_of_order } else { succeeds }
   claim if fails { @rails == old @rails and @show == old @show }
   claim @latest_time == (old self).time_after(at)
@@ -138,6 +139,7 @@ pub fn Panel.advance_show(edit self, at: Duration) -> List<CueId> fails Refusal 
 
   var fired = List<CueId>()
   while @show.due_entry() is some(entry) {
+    decreases @show.entries.size - @show.next
     invariant every cue in fired { (old self).may_fire(cue, at) }
     invariant every cue in fired { @was_just_fired_on_time(cue) }
     invariant if (old self).show_state_at(at) == :running {
@@ -215,6 +217,7 @@ pub fn Panel.resume_show(edit self, at: Duration) fails Refusal {
 // Ends a running or held show for good, and skips its waiting entries. That's never refused,
 // whatever the time. It disarms nothing.
 pub fn Panel.stop_show(edit self, at: Duration) {
+  claim terminates
   claim if (old self).show_state() is :running | :held(_) {
     @show_state() == :over and @has_stopped_entries(old self, @show.entries.size)
   } else {
@@ -225,6 +228,7 @@ pub fn Panel.stop_show(edit self, at: Duration) {
 
   @advance_time(at)
   while @show.is_in_progress() {
+    decreases @show.entries.size - @show.next
     invariant if (old self).show_state() is :running | :held(_) {
       @show_state() is :running | :held(_) | :over
     } else {
