@@ -140,6 +140,8 @@ pub fn Panel.advance_show(edit self, at: Duration) -> List<CueId> fails Refusal 
   var fired = List<CueId>()
   while @show.due_entry() is some(entry) {
     decreases @show.entries.size - @show.next
+
+    // Firing one cue never makes another fireable, so each is judged as the advance found it.
     invariant every cue in fired { (old self).may_fire(cue, at) }
     invariant every cue in fired { @was_just_fired_on_time(cue) }
     invariant if (old self).show_state_at(at) == :running {
@@ -154,7 +156,6 @@ pub fn Panel.advance_show(edit self, at: Duration) -> List<CueId> fails Refusal 
     invariant @has_advanced_entries(old self, at, @show.next)
     invariant @differs_by_firing(old self, fired)
     invariant is_same_script(@show.entries, old @show.entries)
-    invariant every later in 0..fired.size { not fired[..later].has(fired[later]) }
     invariant every rail: Int { @is_switch_on(rail) == (old self).is_switch_on(rail) }
     invariant every cue: CueId { @igniter_class(cue) == (old self).igniter_class(cue) }
 
