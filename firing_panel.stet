@@ -636,6 +636,7 @@ pub spec fn Panel.is_true_of_cue(self, reason: Refusal, cue: CueId, time: Durati
       time is some(now) and not (@last_press is some(press) and now - press < 2000ms)
     :no_such_rail | :switch_already_on | :no_script | :already_started | :show_over | :not_held =>
       false
+    :negative_position | :position_too_far => false
   }
 }
 

@@ -15,6 +15,8 @@ pub type Refusal =
   | already_started
   | show_over
   | not_held
+  | negative_position
+  | position_too_far
 
 Refusal is Shown {
   fn text(self) -> Text {
@@ -33,6 +35,8 @@ Refusal is Shown {
       :already_started => "the show has already been started"
       :show_over => "the show is over"
       :not_held => "there's no held show to resume"
+      :negative_position => "the music's position is negative"
+      :position_too_far => "the music's position is more than a second from the show's clock"
     }
   }
 }

@@ -15,6 +15,8 @@ test wording {
   :already_started   => "the show has already been started"
   :show_over         => "the show is over"
   :not_held          => "there's no held show to resume"
+  :negative_position => "the music's position is negative"
+  :position_too_far  => "the music's position is more than a second from the show's clock"
 }
 
 fn script_wording(reason: ScriptRefusal) -> Text { "{reason}" }

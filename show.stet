@@ -4,6 +4,10 @@ part of firing_panel
 // The show skips a cue that it would fire later than this.
 pub const max_lateness = 250ms
 
+// A position that's further than this from the show's clock is more likely a misread or a skipped
+// track than drift.
+pub const max_correction = 1000ms
+
 // A cue, and when to fire it by the show's clock.
 pub data ScriptEntry { cue: CueId, show_time: Duration }
 
@@ -193,6 +197,17 @@ fn Panel.fire_or_skip_next(edit self, now: Duration) -> Bool {
   }
 }
 
+// Reports the music's position, as a show time, and when it was read. That sets a running show's
+// clock, forward or back, and the next advance goes by it. A held show's clock stays still.
+pub fn Panel.report_music_position(edit self, position: Duration, at: Duration) fails Refusal {
+  @advance_time(at)
+  if @is_out_of_order(at) { fail :out_of_order }
+  if not @show.is_in_progress() { return }
+  if position < 0s { fail :negative_position }
+  if (position - @show.clock).abs() > max_correction { fail :position_too_far }
+  if @show.state == :running { @show.clock = position }
+}
+
 // Holds a running show. That's never refused, whatever the time.
 pub fn Panel.hold_show(edit self, at: Duration) {
   claim @show_state() == (old self).show_state_if_held(:operator, at)
@@ -302,7 +317,8 @@ fn Show.move_to_waiting(edit self, rails: [Rail]) {
 
 pub fn Panel.show_state(self) -> ShowState { @show.state }
 
-// How long the show has run for, leaving out the time that it was held.
+// How long the show has run for, leaving out the time that it was held, and as corrected by the
+// music's position.
 pub fn Panel.show_clock(self) -> Duration { @show.clock }
 
 // Lists the script's entries, in firing order.

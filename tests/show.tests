@@ -428,6 +428,140 @@ test "with no show to act on, holding and stopping only move the time" {
   })
 }
 
+// Following the music
+
+fn music(edit panel: Panel, position_ms: Int, at_ms: Int) {
+  panel.report_music_position(position_ms * 1ms, press_until(edit panel, at_ms))
+}
+
+test "a position sets the clock forward, and cues fire by the corrected clock" {
+  with_show((edit panel) => {
+    music(edit panel, 900, 10_600)
+    expect reading(panel) == (:running, 900)
+    expect advance(edit panel, 10_699).is_empty()
+    expect advance(edit panel, 10_700) == [d, b]
+    expect [d, b].all(cue => state_of(panel, cue) == :fired_by_show(1000ms))
+  })
+}
+
+test "a position sets the clock back, and cues that it goes back past don't fire again" {
+  with_show((edit panel) => {
+    expect advance(edit panel, 11_000) == [d, b]
+    music(edit panel, 700, 11_200)
+    expect reading(panel) == (:running, 700)
+    expect [d, b].all(cue => state_of(panel, cue) == :fired_by_show(1000ms))
+    expect advance(edit panel, 11_500).is_empty()
+    expect advance(edit panel, 13_499).is_empty()
+    expect advance(edit panel, 13_500) == [c]
+  })
+}
+
+test "a position settles nothing, and the next advance fires what's now due" {
+  with_show((edit panel) => {
+    music(edit panel, 1250, 10_500)
+    expect [d, b].all(cue => state_of(panel, cue) == :waiting)
+    expect advance(edit panel, 10_500) == [d, b]
+    expect [d, b].all(cue => state_of(panel, cue) == :fired_by_show(1250ms))
+  })
+}
+
+test "cues that a position makes late are skipped, and stay so if the clock goes back" {
+  with_show((edit panel) => {
+    music(edit panel, 1251, 10_500)
+    expect advance(edit panel, 10_500).is_empty()
+    expect [d, b].all(cue => state_of(panel, cue) == :skipped(:late))
+
+    music(edit panel, 900, 10_500)
+    expect advance(edit panel, 10_600).is_empty()
+    expect reading(panel) == (:running, 1000)
+    expect [d, b].all(cue => state_of(panel, cue) == :skipped(:late))
+  })
+}
+
+test "cues that were late but not yet skipped fire if a position puts them on time" {
+  with_show((edit panel) => {
+    music(edit panel, 1100, 11_400)
+    expect advance(edit panel, 11_400) == [d, b]
+    expect [d, b].all(cue => state_of(panel, cue) == :fired_by_show(1100ms))
+  })
+}
+
+test "a position over 1000 ms from the clock is refused" {
+  nearest = each(3400, 1400)
+  with_show((edit panel) => {
+    for ms in [3401, 1399, Int.max_value()] {
+      expect music(edit panel, ms, 12_400) fails :position_too_far
+      expect reading(panel) == (:running, 2400)
+    }
+
+    expect panel.report_music_position(3_400_001us, 12_400ms) fails :position_too_far
+    music(edit panel, nearest, 12_400)
+    expect reading(panel) == (:running, nearest)
+  })
+}
+
+test "a position that's negative or out of order is refused" {
+  with_show((edit panel) => {
+    expect music(edit panel, each(-1, -5000, Int.min_value()), 10_200) fails :negative_position
+    expect reading(panel) == (:running, 200)
+
+    _ = press_until(edit panel, 11_000)
+    expect music(edit panel, each(900, -1, 60_000), 10_900) fails :out_of_order
+    expect reading(panel) == (:running, 1000)
+
+    music(edit panel, 0, 11_000)
+    expect reading(panel) == (:running, 0)
+  })
+}
+
+test "with no script, before the start or after the end, a position only moves the time" {
+  var bare = Panel.new(1, [])
+  bare.report_music_position(-1s, 2s)
+  expect reading(bare) == (:no_script, 0)
+  expect bare.report_music_position(0s, 1s) fails :out_of_order
+
+  with_script((edit panel, edit _held) => {
+    music(edit panel, each(60_000, 500, -1), 9000)
+    expect reading(panel) == (:ready, 0)
+    expect panel.press_dead_man(8999ms) fails :out_of_order
+
+    start(edit panel)
+    panel.stop_show(10_300ms)
+    music(edit panel, each(800, 60_000, -1), 10_400)
+    expect reading(panel) == (:over, 300) and panel.latest_time == 10_400ms
+  })
+}
+
+test "a position doesn't count as a press" {
+  with_show((edit panel) => {
+    panel.report_music_position(1400ms, 11_900ms)
+    expect panel.fire(c, 12s) fails :no_recent_press
+    expect reading(panel) == (:held(:dead_man), 1500)
+  })
+}
+
+test "a held show's clock stays still whatever the position, and follows again once it's resumed" {
+  with_show((edit panel) => {
+    panel.hold_show(10_500ms)
+    music(edit panel, each(0, 500, 1500), 10_600)
+    expect reading(panel) == (:held(:operator), 500) and panel.latest_time == 10_600ms
+    expect music(edit panel, 1501, 11_500) fails :position_too_far
+    expect music(edit panel, -1, 11_500) fails :negative_position
+
+    panel.resume_show(press_until(edit panel, 20_000))
+    expect reading(panel) == (:running, 500)
+    music(edit panel, 1000, 20_000)
+    expect advance(edit panel, 20_000) == [d, b]
+  })
+}
+
+test "a position that comes as the press gets too old finds the show held" {
+  with_show((edit panel) => {
+    panel.report_music_position(1900ms, each(12s, 30s))
+    expect reading(panel) == (:held(:dead_man), 2000)
+  })
+}
+
 // At full size
 
 test "10,000 cues over twenty minutes each fire at exactly their show time" {
