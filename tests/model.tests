@@ -31,6 +31,7 @@ type Step =
   | load(List<(Index, Index, Pause)>)
   | start
   | advance
+  | music(Drift)
   | hold
   | resume
   | stop
@@ -44,6 +45,20 @@ table Pause | ms: Int {
   half      | 1000
   almost    | 1999
   back      | -1
+}
+
+// How far the music is from the show's clock. These fall on each side of the limit on a correction,
+// and can put a cue on each side of being due or late.
+table Drift     | ms: Int {
+  in_time       | 0
+  just_ahead    | 1
+  just_behind   | -1
+  ahead         | 250
+  behind        | -250
+  most_ahead    | 1000
+  most_behind   | -1000
+  too_far_ahead | 1001
+  too_far_back  | -1001
 }
 
 type Entry { event: Event, ms: Int }
@@ -190,6 +205,15 @@ fn Model.advance(edit self, ms: Int) -> List<CueId> {
   fired
 }
 
+fn Model.follow_music(edit self, position_ms: Int, ms: Int) -> Refusal? {
+  if ms < @latest_ms { return :out_of_order }
+  if @show is :no_script | :ready | :over { return none }
+  if position_ms < 0 { return :negative_position }
+  if position_ms < @clock_ms - 1000 or position_ms > @clock_ms + 1000 { return :position_too_far }
+  if @show is not :held(_) { @clock_ms = position_ms }
+  none
+}
+
 fn Model.stop(edit self) {
   if @show is not (:running | :held(_)) { return }
   for entry in @in_firing_order() {
@@ -276,6 +300,12 @@ fn take_step(
     :advance => {
       fired: List<CueId>? = panel.advance_show(at) catch _ { none }
       expect fired == if is_in_order { some(model.advance(ms)) } else { none }
+    }
+    :music(drift) => {
+      position_ms = model.clock_ms + drift.ms
+      var refusal: Refusal? = none
+      panel.report_music_position(position_ms * 1ms, at) catch reason { refusal = reason }
+      expect refusal == model.follow_music(position_ms, ms)
     }
     :hold => {
       panel.hold_show(at)
