@@ -73,6 +73,7 @@ cues that come back.
 | `check_script()` | Lists the waiting entries that couldn't fire as things stand, and why. It ignores the dead-man and the time. |
 | `start_show(at)`, `resume_show(at)` | Start a ready script, or restart a held show. Both need the key on and a press under 2000 ms old. |
 | `advance_show(at)` | Settles each waiting entry whose time has come, and returns the cues to light. It skips for good an entry that's over 250 ms late, or that `fire` would refuse. |
+| `report_music_position(position, at)` | Sets a running show's clock to the music's position. See below. |
 | `hold_show(at)` | Holds a running show, and stops its clock. It's never refused. |
 | `stop_show(at)` | Ends a running or held show, and skips its waiting entries. It's never refused. |
 | `show_state()`, `show_clock()` | Read the show as of the latest report: `:no_script`, `:ready`, `:running`, `:held(cause)` or `:over`. |
@@ -86,6 +87,24 @@ cues that come back.
   function.
 - A show is over once no entry is waiting. That disarms nothing, and **a skipped cue is still
   live.** Read `show_entries` before you load the next script, which replaces them.
+
+## Following a soundtrack
+Write the script's show times as positions in the music, and start the show as the music starts.
+Several times a second, call `report_music_position(position, at)` with the player's position and
+the time at which you read it, and then `advance_show` as usual. demo/soundtrack.stet does that for
+a show that's started 400 ms late. Run it with `stet run demo/soundtrack.stet`.
+
+- The report sets the show's clock, forward or back, and fires nothing. The next advance fires
+  what's now due, and skips what's now over 250 ms late. Going back repeats or retries no entry.
+- During a show, a position is refused if it's negative, or over 1000 ms from the show's clock.
+  **Catch the refusal, and go on advancing.** The show runs on by its own clock. If it was started
+  more than a second from the music, it won't catch up.
+- Report a position as soon as you read it. It's refused as out of order if any report with a later
+  time got in first.
+- With no script, before the start or once the show is over, the report only moves the time.
+- A position doesn't move a held show's clock. So pause the music when the show holds, and cue it to
+  `show_clock()` before you resume.
+- A position isn't a press of the dead-man, so keep reporting that too.
 
 ## Forbidding cues that failed their test
 `fire_despite_failed_test` is the marked function. To forbid it, make the `limits` block in the

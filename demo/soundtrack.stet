@@ -1,0 +1,57 @@
+// A show that's started 400 ms after its music, and catches up with it. One reading of the music's
+// position is garbled on the way. See scripted_show.stet for the rest of running a show.
+import firing_panel { ArmedRail, CueId, IgniterClass, Microamps, Panel, ScriptEntry }
+
+// Show times count from the start of the music.
+const script = [
+  ScriptEntry { cue: CueId { rail: 0, position: 0 }, show_time: 1s },
+  ScriptEntry { cue: CueId { rail: 0, position: 1 }, show_time: 3s },
+]
+
+fn say(at: Duration, line: Str) { Console.print("{at.float_seconds().to_fixed(1)}s  {line}") }
+
+// These stand in for the hardware. The music starts at 10 s, and is read five times a second.
+fn has_continuity(_cue: CueId, _current: Microamps) -> Bool { true }
+fn is_dead_man_down(now: Duration) -> Bool { now >= 10s }
+fn is_start_pressed(now: Duration) -> Bool { now == 10_400ms }
+fn light(cue: CueId, now: Duration) { say(now, "cue {cue.rail}.{cue.position} FIRED") }
+
+fn new_music_position(now: Duration) -> Duration? {
+  if now.ms() % 200 != 0 { return none }
+  if now == 12s { 47s } else { now - 10s }
+}
+
+fn prepare(edit panel: Panel, edit armed_rails: List<ArmedRail>) {
+  panel.turn_key_on(0s)
+  armed_rails.push(panel.arm(0, 1s))
+  for allowed in panel.testable_cues() {
+    is_good = has_continuity(allowed.cue, allowed.current)
+    panel.record_test(allowed.cue, if is_good { :passed } else { :failed }, 2s)
+  }
+}
+
+fn tick(edit panel: Panel, now: Duration) {
+  if is_dead_man_down(now) { panel.press_dead_man(now) }
+  if is_start_pressed(now) { panel.start_show(now) }
+  if new_music_position(now) is some(position) {
+    // Catch a refusal here, so that a bad reading doesn't keep the show from advancing.
+    panel.report_music_position(position, now) catch reason { say(now, "ignored: {reason}") }
+  }
+
+  for cue in panel.advance_show(now) { light(cue, now) }
+}
+
+fn main() {
+  class = IgniterClass.new(Microamps(200_000))  // Take the real figure from the data sheet.
+  var panel = Panel.new(1, [[class, class]])
+  panel.load_script(script)
+
+  var armed_rails = List<ArmedRail>()
+  prepare(edit panel, edit armed_rails) catch reason { say(2s, "refused: {reason}") }
+  for ms in 10_000..15_000 by 10 {
+    now = ms * 1ms
+    tick(edit panel, now) catch reason { say(now, "refused: {reason}") }
+  }
+
+  for armed in take armed_rails { panel.disarm(take armed, 15s) }
+}
