@@ -153,7 +153,12 @@ Of a scripted show:
   for a true reason, and no later advance retries it.
 - Only starting and resuming set it running, and both need the key on and a recent press. It's held
   by the operator, by the key, or at the instant that the last press becomes 2000 ms old.
-- Its clock starts at zero, and moves with the panel's time only while it runs.
+- Its clock starts at zero, is never negative, and moves with the panel's time only while it runs.
+  Only the music's position corrects it, and one report never does so by more than 1000 ms.
+- A position is refused exactly when it's out of order or, while the show is running or held, it's
+  negative or over 1000 ms from the clock at that time. One that's accepted sets a running show's
+  clock to it, and no other show's.
+- Reporting a position fires no cue, settles no entry, and never counts as a press of the dead-man.
 - A held show stays held, with its clock still, until it's resumed or stopped, or its last waiting
   cue is fired by hand.
 - Stopping a running or held show skips just its waiting entries. A show is over exactly when no

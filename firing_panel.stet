@@ -162,10 +162,19 @@ pub unique type Panel {
     if @show_state() == :running { (old self).show_state() == :running }
   }
 
-  // Its clock starts at zero, and follows the panel's time only while it runs.
+  // Its clock starts at zero, and follows the panel's time only while it runs. Only the music's
+  // position corrects it.
   claim if @show_state() == :ready { @show_clock() == 0s }
-  claim every pub method except [load_script] {
+  claim every pub method except [load_script, report_music_position] {
     if @latest_time is some(now) { @show_clock() == (old self).show_clock_at(now) }
+  }
+
+  // No report corrects the clock by more than 1000 ms, and it's never negative.
+  claim @show_clock() >= 0s
+  claim every pub method except [load_script] {
+    if @latest_time is some(now) {
+      is_within_a_second(@show_clock(), (old self).show_clock_at(now))
+    }
   }
 
   // Apart from the calls that act on it, a show changes only when the press gets too old, or when

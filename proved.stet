@@ -15,6 +15,7 @@ pub type Report =
   | load(List<ScriptEntry>)
   | start
   | advance
+  | music(Duration)
   | hold
   | resume
   | stop
@@ -34,6 +35,7 @@ fn send(edit panel: Panel, edit held: List<ArmedRail>, report: Report, at: Durat
       :load(script) => panel.load_script(script)
       :start => panel.start_show(at)
       :advance => { _ = panel.advance_show(at) }
+      :music(position) => panel.report_music_position(position, at)
       :hold => panel.hold_show(at)
       :resume => panel.resume_show(at)
       :stop => panel.stop_show(at)

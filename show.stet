@@ -200,6 +200,20 @@ fn Panel.fire_or_skip_next(edit self, now: Duration) -> Bool {
 // Reports the music's position, as a show time, and when it was read. That sets a running show's
 // clock, forward or back, and the next advance goes by it. A held show's clock stays still.
 pub fn Panel.report_music_position(edit self, position: Duration, at: Duration) fails Refusal {
+  spec clock = (old self).show_clock_at(at)
+
+  claim succeeds
+    == (not (old self).is_late(at)
+      and ((old self).show_state() is :no_script | :ready | :over
+        or (position >= 0s and is_within_a_second(position, clock))))
+  claim if fails reason { (old self).is_true_of_position(reason, position, at) }
+  claim @show_clock() == if succeeds and @show_state() == :running { position } else { clock }
+  claim @latest_time == (old self).time_after(at)
+
+  // It fires and settles nothing, and doesn't keep a show running as a press would.
+  claim @rails == old @rails and @show.entries == old @show.entries
+  claim @last_press == old @last_press and @show_state() == (old self).show_state_at(at)
+
   @advance_time(at)
   if @is_out_of_order(at) { fail :out_of_order }
   if not @show.is_in_progress() { return }
@@ -498,6 +512,25 @@ pub spec fn Panel.is_true_of_show(self, reason: Refusal, now: Duration) -> Bool 
     :already_started => @show_state() is :running | :held(_)
     :show_over => @show_state() == :over
     :not_held => @show_state() is not :held(_)
+    else => false
+  }
+}
+
+pub spec fn is_within_a_second(time: Duration, other: Duration) -> Bool {
+  -1000ms <= time - other <= 1000ms
+}
+
+// Whether the reason for refusing the music's position is true.
+pub spec fn Panel.is_true_of_position(
+  self,
+  reason: Refusal,
+  position: Duration,
+  now: Duration,
+) -> Bool {
+  match reason {
+    :out_of_order => @is_late(now)
+    :negative_position => position < 0s
+    :position_too_far => not is_within_a_second(position, @show_clock_at(now))
     else => false
   }
 }
