@@ -122,8 +122,9 @@ venue's package.stet begin like this. A program or a library that calls it then 
   it then passes, `fire` accepts it.
 
 ## What's proved
-These hold for the reports and times that you give. The package can't tell if they're true. Nothing
-is saved, so after a restart a new panel doesn't know which cues fired or failed.
+A report is any call that takes a time `at`. These rules hold for the reports that you give, and the
+package can't tell if those are true. Nothing is saved, so after a restart a new panel doesn't know
+which cues fired or failed.
 - A cue's test current is above zero and below the no-fire current of the class that it was given.
   It's a fifth of that, up to 50 mA.
 - A cue fires only while the key is on, its rail is armed and the last dead-man press is under
@@ -141,34 +142,39 @@ is saved, so after a restart a new panel doesn't know which cues fired or failed
   result, and a refused report changes nothing but the time, which a running show follows.
 - The reason that a refusal gives is true, and `fire` gives the one that `fire_refusal` foretold.
 - A rail's arm switch has to be turned off between armings, even if the key was removed.
-- Once every `ArmedRail` has been handed back, no rail is armed. That's proved for two panels, even
-  if they have the same id and are handed each other's.
+- Once every `ArmedRail` has been handed back, no rail is armed. That's proved for a program with
+  one or two panels, even if the two share an id and their `ArmedRail`s get swapped.
 - Nothing in the package panics, if each `ArmedRail` goes back to the panel that it came from.
 
-Of a scripted show:
-- It fires a cue only while it's running, never before the cue's show time, and never more than
-  250 ms after it by the show's clock. It fires only what `fire` would accept at that moment.
-- An advance returns just the cues that it fired, each once. While the show runs, it fires each
-  waiting entry that's due, unless that's late or `fire` would refuse it. Then it skips the entry,
-  for a true reason, and no later advance retries it.
-- Only starting and resuming set it running, and both need the key on and a recent press. It's held
-  by the operator, by the key, or at the instant that the last press becomes 2000 ms old.
-- Its clock starts at zero, is never negative, and moves with the panel's time only while it runs.
-  Only the music's position corrects it, and one report never does so by more than 1000 ms.
-- A position is refused exactly when it's out of order or, while the show is running or held, it's
-  negative or over 1000 ms from the clock at that time. One that's accepted sets a running show's
-  clock to it, and no other show's.
-- Reporting a position fires no cue, settles no entry, and never counts as a press of the dead-man.
+A show's rules go by the show's own clock. **If you report the music's position, nothing is proved
+about how far that clock strays from real time.** The 1000 ms limit is on each report, and not on
+their total. So a wrong position can fire a cue early or have it skipped, and a run of them can
+stall the show, or fire all of it at once.
+- The show fires a cue only while it's running, and only when its clock reads from the cue's show
+  time to 250 ms after. It fires only what `fire` would accept at that moment.
+- While the show runs, an advance fires each waiting entry that's due, unless it's over 250 ms late
+  or `fire` would refuse it. Such an entry is skipped, with a true reason, and is never retried. The
+  advance returns just the cues that it fired, each once.
+- Only starting and resuming set a show running, and both need the key on and a press under 2000 ms
+  old. It holds when the operator says so, when the key is removed, or at the instant that the last
+  press becomes 2000 ms old.
 - A held show stays held, with its clock still, until it's resumed or stopped, or its last waiting
   cue is fired by hand.
+- The clock starts at zero and is never negative. It moves with the panel's time only while the show
+  runs. Only the music's position corrects it, by at most 1000 ms for each report.
+- A position is refused if it's out of order. While the show is running or held, it's also refused
+  if it's negative, or over 1000 ms from the clock at that time. Any other is accepted, but sets the
+  clock only if the show is running.
+- Reporting a position fires no cue, skips no entry, and never counts as a press of the dead-man.
 - Stopping a running or held show skips just its waiting entries. A show is over exactly when no
-  entry is waiting. An entry reads as fired by hand exactly when its cue has fired, but not by the
-  show.
-- A script loads unless a show is running or held, it's empty or it has a bad entry, and then the
-  first bad one is named. It's kept whole, in order of show time, and a refused load changes
-  nothing.
-- Advancing and stopping always come to an end.
-- The check lists just the waiting entries that couldn't fire, each with a true reason.
+  entry is waiting.
+- An entry reads as fired by hand exactly when its cue has fired, but not by the show.
+- A script is refused if a show is running or held, or the script is empty or has a bad entry.
+  Any other is loaded whole, in order of show time. A refused load changes nothing, and if it blames
+  an entry, that's the first bad one.
+- `check_script` lists just the waiting entries that the key, the arming or a test would keep from
+  firing, each with a true reason. An entry that it doesn't list can still be skipped as late.
+- `advance_show` and `stop_show` never hang.
 
 The proofs stop at the package's calls. Sending the right current, and only when it's allowed, is
 your code's job. So is lighting a show's cues as soon as an advance returns them.
