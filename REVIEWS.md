@@ -50,3 +50,43 @@ These gaps are already written down as rules or warnings, and behave as written:
 - A press that's dated in the future allows firing when that time comes. One that's dated past
   36,000 years never gets old.
 - Two panels with one id can swap `ArmedRail`s, so `disarm` can leave the intended rail armed.
+
+## 2027-01-07, at f7f3069
+**No bug found** in the package. This review looked where the one above didn't, whose hazards stand.
+
+### Tried
+- 300,000 random calls against a model, comparing each refusal's and skip's exact reason and
+  wording. After each call, it also compared the show's state, clock and entries, `check_script`,
+  and the lists of cues that may be tested and fired. Nothing differed. The model's order of reasons
+  is the code's, where no rule gives one.
+- The same calls through libraries built for JavaScript, WebAssembly and Python, with times that
+  cross 2^31 and 2^53 microseconds and 2^32 ms, and cue numbers past 2^32. Nothing differed.
+- The calls that a display makes on each tick. With 100,000 cues, `show_entries`, `check_script`,
+  `fireable_cues` and `testable_cues` each took under 1 ms, and loading a shuffled script took 5.
+- A venue's ban under `stet check`, `stet run`, `--dev` and `--debug`, in a web page, through the
+  package's `proved` module, and with the package added under another name. None built, but see 3.
+- The package inside the two kinds of program that SPEC.md names. See 1 and 2.
+
+### For the owner to decide
+None of these breaks a written rule, and README.md warns of none of the first four.
+
+1. **Firmware in another language can't keep a rail armed between its calls.** README.md speaks of
+   building for firmware with `--lib`. A library that exports a `Rig { panel: Panel, held:
+   List<ArmedRail> }`, with a call to arm and a later one to disarm, is refused as `not-yours` for
+   C, Python and JavaScript. It builds only if one exported call both arms and disarms, so the whole
+   event loop has to be in Stet. Should the package serve a host that has its own loop?
+2. **A training simulator on a web page can't keep a panel.** README.md speaks of pages too, but
+   `var panel = Panel.new(1, [])` in one is refused as `view`, and so is a list of `ArmedRail`s. A
+   page has to keep the reports, and replay them on a new panel at each event. Should README.md
+   say so?
+3. **A venue's ban misses a second copy of the package.** Add it as `pyro/firing_panel`, with
+   README.md's ban, and again as `other/firing_panel`. A program that imports the second builds with
+   no warning, and fires a failed cue. Should README.md say that each copy needs its own line?
+4. **A cue that was fired despite its failed test leaves no trace of that.** Fail a cue, load it in
+   a script, and fire it through the marked function. Its entry reads `:fired_by_hand`, just as a
+   sound cue's would. It's the cue most likely to be still live, and a crew that clears the site by
+   the panel can't pick it out. Should the panel remember which those were?
+5. **`check_script` hides a failed test once the key is out.** With one of three cues failed, it
+   lists that one. Remove the key, and it lists all three as "the key is off", and then as "the rail
+   isn't armed" once the key is back. Every reason is true, but a crew that takes the key out to go
+   and mend the cue no longer sees there which it was. `cue_state` has it until the next arming.
