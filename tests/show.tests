@@ -562,6 +562,30 @@ test "a position that comes as the press gets too old finds the show held" {
   })
 }
 
+test "positions that race ahead don't fire the whole show at once" {
+  with_show((edit panel) => {
+    var fired = List<CueId>()
+    for ms in [1000, 2000, 3000, 4000, 5000] {
+      music(edit panel, ms, 10_000) catch _ {}
+      fired.extend(advance(edit panel, 10_000))
+    }
+
+    expect fired == [d, b]
+  })
+}
+
+test "a player that's stuck for a minute doesn't stall the show" {
+  with_show((edit panel) => {
+    var fired = List<(CueId, Int)>()
+    for ms in 10_900..70_900 by 200 {
+      music(edit panel, 900, ms) catch _ {}
+      for cue in advance(edit panel, ms) { fired.push((cue, ms)) }
+    }
+
+    expect fired == [(d, 12_100), (b, 12_100), (c, 14_100), (e, 16_100)]
+  })
+}
+
 // At full size
 
 test "10,000 cues over twenty minutes each fire at exactly their show time" {
