@@ -66,6 +66,37 @@ pub fn stale_press_fires_nothing(
   }
 }
 
+// A Duration stops soon after this, and so would a show's clock.
+const longest_show = 24h * 365 * 36_000
+
+// From a start or a resume, and for as long as the show runs, its clock stays within 1000 ms of
+// where the passing of time alone would have put it, whatever is reported.
+pub fn nothing_rushes_or_stalls_a_show(
+  edit panel: Panel,
+  edit held: List<ArmedRail>,
+  first: Report,
+  first_at: Duration,
+  later: [(Report, Duration)],
+) {
+  require panel.show_state() != :running and first is :start | :resume
+  claim keeps_time(panel, (old panel).show_clock(), first_at)
+
+  send(edit panel, edit held, first, first_at)
+  for (report, at) in later {
+    if panel.show_state() != :running { return }
+    send(edit panel, edit held, report, at)
+  }
+}
+
+spec fn keeps_time(panel: Panel, first_clock: Duration, first_at: Duration) -> Bool {
+  if panel.show_state() == :running and panel.latest_time is some(now) {
+    true_clock = first_clock + (now - first_at)
+    true_clock > longest_show or -1000ms <= panel.show_clock() - true_clock <= 1000ms
+  } else {
+    true
+  }
+}
+
 // Whatever is reported in between, a panel takes back each ArmedRail that it gave out.
 pub fn own_armed_rails_are_taken_back(
   edit panel: Panel,

@@ -586,6 +586,27 @@ test "a player that's stuck for a minute doesn't stall the show" {
   })
 }
 
+type PauseMs = Int where 0 <= it <= 600
+type DriftMs = Int where -1200 <= it <= 1200
+
+test "whatever the player reads, each cue is settled within a second of its time" (
+  readings: List<(PauseMs, DriftMs)>,
+) {
+  with_show((edit panel) => {
+    var run_ms = 0
+    for (pause_ms, drift_ms) in readings {
+      run_ms += pause_ms
+      position_ms = panel.show_clock().ms() + pause_ms + drift_ms
+      music(edit panel, position_ms, 10_000 + run_ms) catch _ {}
+      _ = advance(edit panel, 10_000 + run_ms)
+      for entry in panel.show_entries() {
+        due_in_ms = entry.show_time.ms() - run_ms
+        expect if entry.state == :waiting { due_in_ms > -1000 } else { due_in_ms <= 1000 }
+      }
+    }
+  })
+}
+
 // At full size
 
 test "10,000 cues over twenty minutes each fire at exactly their show time" {
