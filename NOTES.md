@@ -1,14 +1,7 @@
 # Notes
 
 ## Open questions
-Each answer is what the package does today, and is the owner's to change.
-
-- **Should the music's position correct a held show's clock?** It doesn't. The soundtrack ticket has
-  a position set the clock "from a show's start until it's over", but rule 8 keeps a held show's
-  clock still, and the ticket doesn't name that rule. So while a show is held, a position is refused
-  for the same reasons as while it runs, and otherwise only moves the time. The other choice is to
-  loosen rule 8. Music that played on through a hold would then take the clock with it, and the cues
-  that it passed would be skipped as late after the resume.
+None.
 
 ## Rules that must always hold
 1. Testing a cue never lights it: the test current is below its igniter class's no-fire current.
@@ -28,6 +21,8 @@ Each answer is what the package does today, and is the owner's to change.
 10. Reporting the music's position fires no cue, and never counts as a press of the dead-man.
 11. One report never corrects the show's clock by more than 1000 ms, and the clock is never
     negative.
+12. The music's corrections since a show was last started or resumed never add up to more than
+    1000 ms either way.
 
 ## Other rules
 - A test uses a fifth of the no-fire current, rounded down, and never more than 50 mA.
@@ -71,10 +66,11 @@ Each answer is what the package does today, and is the owner's to change.
 - While the show runs, a report of the music's position sets its clock, forward or back, and settles
   nothing. Entries that were already settled stay so.
 - A position is refused if it's out of order, or else, while a show is running or held, if it's
-  negative, or else more than 1000 ms from what the clock reads at that time. With no script, before
-  the start or once the show is over, any position that's in order only moves the time.
-- The 1000 ms limit is on each report. Several in a row can move the clock further, even if they
-  share a time.
+  negative, or else more than 1000 ms from what the clock reads at that time, or else, only while
+  the show runs, if it would break rule 12. With no script, before the start or once the show is
+  over, any position that's in order only moves the time.
+- A position doesn't move a held show's clock, and adds nothing to the total of corrections. Nor
+  does one that's refused. A start or a resume that's refused doesn't clear the total.
 - A script whose cues are all fired by hand before the start is over, and starting it is refused.
 - An entry that's late, and that `fire` would also refuse, is skipped as late. A skip doesn't hold
   the show.

@@ -99,6 +99,12 @@ a show that's started 400 ms late. Run it with `stet run demo/soundtrack.stet`.
 - During a show, a position is refused if it's negative, or over 1000 ms from the show's clock.
   **Catch the refusal, and go on advancing.** The show runs on by its own clock. If it was started
   more than a second from the music, it won't catch up.
+- **The corrections since the last start or resume can add up to 1000 ms either way, and no more.**
+  Forward counts as plus, and back as minus. While the show runs, a position that would take the
+  total further is refused as `:too_much_correction`. A late start uses up part of that second, and
+  music that drifts past the rest isn't followed.
+- **A wrong position inside those limits can still fire a cue early, or lose it.** The panel can't
+  know which positions are true.
 - Report a position as soon as you read it. It's refused as out of order if any report with a later
   time got in first.
 - With no script, before the start or once the show is over, the report only moves the time.
@@ -146,10 +152,8 @@ which cues fired or failed.
   one or two panels, even if the two share an id and their `ArmedRail`s get swapped.
 - Nothing in the package panics, if each `ArmedRail` goes back to the panel that it came from.
 
-A show's rules go by the show's own clock. **If you report the music's position, nothing is proved
-about how far that clock strays from real time.** The 1000 ms limit is on each report, and not on
-their total. So a wrong position can fire a cue early or have it skipped, and a run of them can
-stall the show, or fire all of it at once.
+A show's rules go by the show's own clock, which the music can put up to a second out each time that
+the show is started or resumed.
 - The show fires a cue only while it's running, and only when its clock reads from the cue's show
   time to 250 ms after. It fires only what `fire` would accept at that moment.
 - While the show runs, an advance fires each waiting entry that's due, unless it's over 250 ms late
@@ -162,9 +166,13 @@ stall the show, or fire all of it at once.
   cue is fired by hand.
 - The clock starts at zero and is never negative. It moves with the panel's time only while the show
   runs. Only the music's position corrects it, by at most 1000 ms for each report.
+- The corrections since the last start or resume never add up to more than 1000 ms either way. So
+  for as long as the show runs on from there, its clock is within 1000 ms of where time alone would
+  have put it. That's proved for a show of up to 36,000 years.
 - A position is refused if it's out of order. While the show is running or held, it's also refused
-  if it's negative, or over 1000 ms from the clock at that time. Any other is accepted, but sets the
-  clock only if the show is running.
+  if it's negative, or over 1000 ms from the clock at that time. While it's running, it's refused
+  too if it would take the total past 1000 ms. Any other is accepted, but sets the clock only if the
+  show is running.
 - Reporting a position fires no cue, skips no entry, and never counts as a press of the dead-man.
 - Stopping a running or held show skips just its waiting entries. A show is over exactly when no
   entry is waiting.

@@ -177,6 +177,16 @@ pub unique type Panel {
     }
   }
 
+  // The corrections since the last start or resume are all counted, and never add up to more than
+  // 1000 ms either way.
+  claim is_within_a_second(@total_correction(), 0s)
+  claim every pub method except [load_script, start_show, resume_show] {
+    if @latest_time is some(now) {
+      @total_correction()
+        == (old self).total_correction() + (@show_clock() - (old self).show_clock_at(now))
+    }
+  }
+
   // Apart from the calls that act on it, a show changes only when the press gets too old, or when
   // its last waiting cue fires.
   claim every pub method except [
@@ -645,7 +655,7 @@ pub spec fn Panel.is_true_of_cue(self, reason: Refusal, cue: CueId, time: Durati
       time is some(now) and not (@last_press is some(press) and now - press < 2000ms)
     :no_such_rail | :switch_already_on | :no_script | :already_started | :show_over | :not_held =>
       false
-    :negative_position | :position_too_far => false
+    :negative_position | :position_too_far | :too_much_correction => false
   }
 }
 

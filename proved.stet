@@ -83,6 +83,14 @@ pub fn nothing_rushes_or_stalls_a_show(
 
   send(edit panel, edit held, first, first_at)
   for (report, at) in later {
+    invariant if panel.show_state() == :running {
+      panel.latest_time is some(now)
+        and now >= first_at
+        and ((old panel).show_clock() + (now - first_at) > longest_show
+          or panel.show_clock() - panel.total_correction()
+            == (old panel).show_clock() + (now - first_at))
+    }
+
     if panel.show_state() != :running { return }
     send(edit panel, edit held, report, at)
   }

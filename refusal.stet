@@ -17,6 +17,7 @@ pub type Refusal =
   | not_held
   | negative_position
   | position_too_far
+  | too_much_correction
 
 Refusal is Shown {
   fn text(self) -> Text {
@@ -37,6 +38,7 @@ Refusal is Shown {
       :not_held => "there's no held show to resume"
       :negative_position => "the music's position is negative"
       :position_too_far => "the music's position is more than a second from the show's clock"
+      :too_much_correction => "the music's corrections would add up to more than a second"
     }
   }
 }

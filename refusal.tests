@@ -1,22 +1,23 @@
 fn wording(reason: Refusal) -> Text { "{reason}" }
 
 test wording {
-  :out_of_order      => "the time is earlier than one that was already reported"
-  :no_such_rail      => "the panel has no such rail"
-  :no_such_cue       => "the panel has no such cue"
-  :key_off           => "the key is off"
-  :switch_already_on => "the rail's arm switch is already on, and has to be turned off first"
-  :not_armed         => "the rail isn't armed"
-  :already_fired     => "it has already been fired"
-  :untested          => "the cue hasn't been tested since its rail was armed"
-  :continuity_failed => "the cue failed its continuity test"
-  :no_recent_press   => "the dead-man switch hasn't been pressed in the last two seconds"
-  :no_script         => "no script has been loaded"
-  :already_started   => "the show has already been started"
-  :show_over         => "the show is over"
-  :not_held          => "there's no held show to resume"
-  :negative_position => "the music's position is negative"
-  :position_too_far  => "the music's position is more than a second from the show's clock"
+  :out_of_order        => "the time is earlier than one that was already reported"
+  :no_such_rail        => "the panel has no such rail"
+  :no_such_cue         => "the panel has no such cue"
+  :key_off             => "the key is off"
+  :switch_already_on   => "the rail's arm switch is already on, and has to be turned off first"
+  :not_armed           => "the rail isn't armed"
+  :already_fired       => "it has already been fired"
+  :untested            => "the cue hasn't been tested since its rail was armed"
+  :continuity_failed   => "the cue failed its continuity test"
+  :no_recent_press     => "the dead-man switch hasn't been pressed in the last two seconds"
+  :no_script           => "no script has been loaded"
+  :already_started     => "the show has already been started"
+  :show_over           => "the show is over"
+  :not_held            => "there's no held show to resume"
+  :negative_position   => "the music's position is negative"
+  :position_too_far    => "the music's position is more than a second from the show's clock"
+  :too_much_correction => "the music's corrections would add up to more than a second"
 }
 
 fn script_wording(reason: ScriptRefusal) -> Text { "{reason}" }

@@ -8,6 +8,10 @@ pub const max_lateness = 250ms
 // track than drift.
 pub const max_correction = 1000ms
 
+// The panel can't know which positions are true, so this is as far as all of them together may move
+// the clock, either way, until the show is next resumed.
+pub const max_total_correction = 1000ms
+
 // A cue, and when to fire it by the show's clock.
 pub data ScriptEntry { cue: CueId, show_time: Duration }
 
@@ -27,6 +31,7 @@ pub data BlockedEntry { cue: CueId, show_time: Duration, reason: Refusal }
 type Show {
   state: ShowState = :no_script,
   clock: Duration = 0s,
+  total_correction: Duration = 0s,  // Since the last start or resume. Forward is positive.
   entries: List<ShowEntry> = [],
   next: Size = 0,  // The first entry that's waiting, so that an advance needn't search.
 }
@@ -89,6 +94,7 @@ pub fn Panel.start_show(edit self, at: Duration) fails Refusal {
   claim succeeds == ((old self).show_state() == :ready and (old self).may_run_show(at))
   claim if fails reason { @is_true_of_show(reason, at) }
   claim @show_state() == if succeeds { :running } else { (old self).show_state_at(at) }
+  claim @total_correction() == if succeeds { 0s } else { (old self).total_correction() }
   claim @latest_time == (old self).time_after(at)
 
   @advance_time(at)
@@ -205,7 +211,9 @@ pub fn Panel.report_music_position(edit self, position: Duration, at: Duration) 
   claim succeeds
     == (not (old self).is_late(at)
       and ((old self).show_state() is :no_script | :ready | :over
-        or (position >= 0s and is_within_a_second(position, clock))))
+        or (position >= 0s
+          and is_within_a_second(position, clock)
+          and not (old self).would_overcorrect(position, at))))
   claim if fails reason { (old self).is_true_of_position(reason, position, at) }
   claim @show_clock() == if succeeds and @show_state() == :running { position } else { clock }
   claim @latest_time == (old self).time_after(at)
@@ -218,8 +226,15 @@ pub fn Panel.report_music_position(edit self, position: Duration, at: Duration) 
   if @is_out_of_order(at) { fail :out_of_order }
   if not @show.is_in_progress() { return }
   if position < 0s { fail :negative_position }
-  if (position - @show.clock).abs() > max_correction { fail :position_too_far }
-  if @show.state == :running { @show.clock = position }
+
+  correction = position - @show.clock
+  if correction.abs() > max_correction { fail :position_too_far }
+  if @show.state != :running { return }
+
+  total = @show.total_correction + correction
+  if total.abs() > max_total_correction { fail :too_much_correction }
+  @show.total_correction = total
+  @show.clock = position
 }
 
 // Holds a running show. That's never refused, whatever the time.
@@ -236,6 +251,7 @@ pub fn Panel.resume_show(edit self, at: Duration) fails Refusal {
   claim succeeds == ((old self).show_state() is :held(_) and (old self).may_run_show(at))
   claim if fails reason { @is_true_of_show(reason, at) }
   claim @show_state() == if succeeds { :running } else { (old self).show_state_at(at) }
+  claim @total_correction() == if succeeds { 0s } else { (old self).total_correction() }
   claim @latest_time == (old self).time_after(at)
 
   @advance_time(at)
@@ -277,6 +293,7 @@ fn Panel.run_show(edit self, now: Duration) fails Refusal {
   if not @is_key_on { fail :key_off }
   if not @has_recent_press(now) { fail :no_recent_press }
   @show.state = :running
+  @show.total_correction = 0s
 }
 
 fn Show.is_in_progress(self) -> Bool { @state is :running | :held(_) }
@@ -520,6 +537,14 @@ pub spec fn is_within_a_second(time: Duration, other: Duration) -> Bool {
   -1000ms <= time - other <= 1000ms
 }
 
+// What the music has added to the show's clock since the last start or resume.
+pub spec fn Panel.total_correction(self) -> Duration { @show.total_correction }
+
+pub spec fn Panel.would_overcorrect(self, position: Duration, now: Duration) -> Bool {
+  @show_state_at(now) == :running
+    and not is_within_a_second(@total_correction() + (position - @show_clock_at(now)), 0s)
+}
+
 // Whether the reason for refusing the music's position is true.
 pub spec fn Panel.is_true_of_position(
   self,
@@ -531,6 +556,7 @@ pub spec fn Panel.is_true_of_position(
     :out_of_order => @is_late(now)
     :negative_position => position < 0s
     :position_too_far => not is_within_a_second(position, @show_clock_at(now))
+    :too_much_correction => @would_overcorrect(position, now)
     else => false
   }
 }

@@ -47,7 +47,7 @@ table Pause | ms: Int {
   back      | -1
 }
 
-// How far the music is from the show's clock. These fall on each side of the limit on a correction,
+// How far the music is from the show's clock. These fall on each side of the limits on corrections,
 // and can put a cue on each side of being due or late.
 table Drift     | ms: Int {
   in_time       | 0
@@ -70,6 +70,7 @@ type Model {
   script: List<ShowEntry> = [],
   show: ShowState = :no_script,
   clock_ms: Int = 0,
+  corrections_ms: List<Int> = [],
 }
 
 // The position of an event's last entry, or -1 if it has none.
@@ -210,8 +211,18 @@ fn Model.follow_music(edit self, position_ms: Int, ms: Int) -> Refusal? {
   if @show is :no_script | :ready | :over { return none }
   if position_ms < 0 { return :negative_position }
   if position_ms < @clock_ms - 1000 or position_ms > @clock_ms + 1000 { return :position_too_far }
-  if @show is not :held(_) { @clock_ms = position_ms }
+  if @show is :held(_) { return none }
+
+  corrections_ms = @corrections_ms + [position_ms - @clock_ms]
+  if corrections_ms.sum() < -1000 or corrections_ms.sum() > 1000 { return :too_much_correction }
+  @corrections_ms = corrections_ms
+  @clock_ms = position_ms
   none
+}
+
+fn Model.run(edit self) {
+  @show = :running
+  @corrections_ms.clear()
 }
 
 fn Model.stop(edit self) {
@@ -290,12 +301,12 @@ fn take_step(
     :start => {
       is_allowed = may_run and model.show == :ready
       expect is_accepted(() => panel.start_show(at)) == is_allowed
-      if is_allowed { model.show = :running }
+      if is_allowed { model.run() }
     }
     :resume => {
       is_allowed = may_run and model.show is :held(_)
       expect is_accepted(() => panel.resume_show(at)) == is_allowed
-      if is_allowed { model.show = :running }
+      if is_allowed { model.run() }
     }
     :advance => {
       fired: List<CueId>? = panel.advance_show(at) catch _ { none }

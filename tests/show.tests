@@ -586,6 +586,73 @@ test "a player that's stuck for a minute doesn't stall the show" {
   })
 }
 
+test "a position that takes the total past 1000 ms is refused, and the show runs on" {
+  with_show((edit panel) => {
+    music(edit panel, 1000, 10_000)
+    expect advance(edit panel, 10_000) == [d, b]
+    expect music(edit panel, 2000, 10_000) fails :too_much_correction
+    expect panel.report_music_position(1_000_001us, 10s) fails :too_much_correction
+    for ms in [3000, 4000, 5000] { expect music(edit panel, ms, 10_000) fails :position_too_far }
+    expect reading(panel) == (:running, 1000)
+    expect advance(edit panel, 11_999).is_empty()
+    expect advance(edit panel, 12_000) == [c]
+  })
+}
+
+test "corrections forward and back cancel out, and a refused one isn't counted" {
+  with_show((edit panel) => {
+    music(edit panel, 1200, 10_600)
+    expect music(edit panel, 2001, 11_000) fails :too_much_correction
+    expect reading(panel) == (:running, 1600)
+    music(edit panel, 2000, 11_000)
+    expect music(edit panel, 999, 11_000) fails :position_too_far
+    music(edit panel, 1000, 11_000)
+    music(edit panel, 0, 11_000)
+    expect music(edit panel, -1, 11_000) fails :negative_position
+    expect reading(panel) == (:running, 0)
+  })
+}
+
+test "a stuck player is followed until it has cost the show 1000 ms" {
+  with_show((edit panel) => {
+    for ms in 10_900..=11_900 by 200 { music(edit panel, 900, ms) }
+    expect advance(edit panel, 11_999).is_empty()
+    expect advance(edit panel, 12_000) == [d, b]
+    expect music(edit panel, 900, 12_100) fails :too_much_correction
+    expect reading(panel) == (:running, 1100) and panel.latest_time == 12_100ms
+  })
+}
+
+test "the total starts again at a resume but not a refused one, and a held show ignores it" {
+  with_show((edit panel) => {
+    music(edit panel, 900, 10_200)
+    expect panel.resume_show(10_200ms) fails :not_held
+    expect music(edit panel, 1201, 10_200) fails :too_much_correction
+
+    panel.hold_show(10_250ms)
+    music(edit panel, 1900, 10_500)
+    expect reading(panel) == (:held(:operator), 950)
+
+    panel.resume_show(press_until(edit panel, 11_000))
+    music(edit panel, 1950, 11_000)
+    expect music(edit panel, 1951, 11_000) fails :too_much_correction
+  })
+}
+
+test "the total is kept through a refused start, and starts again with the next show" {
+  with_show((edit panel) => {
+    music(edit panel, 1000, 10_000)
+    expect panel.start_show(10s) fails :already_started
+    expect music(edit panel, 1001, 10_000) fails :too_much_correction
+
+    panel.stop_show(10s)
+    panel.load_script(script([(c, 3000)]))
+    panel.start_show(10s)
+    music(edit panel, 1000, 10_000)
+    expect reading(panel) == (:running, 1000)
+  })
+}
+
 type PauseMs = Int where 0 <= it <= 600
 type DriftMs = Int where -1200 <= it <= 1200
 
