@@ -24,8 +24,8 @@ fn say(at: Duration, line: Str) { Console.print("{at.float_seconds().to_fixed(1)
 // These stand in for the hardware. The peony has a loose wire.
 fn has_continuity(cue: CueId, _current: Microamps) -> Bool { cue != peony }
 fn is_dead_man_down(now: Duration) -> Bool { now <= 11s or now >= 31s }
-fn is_start_pressed(now: Duration) -> Bool { now == 10s }
-fn is_resume_pressed(now: Duration) -> Bool { now == 32s }
+fn is_start_pressed(now: Duration) -> Bool { 10s <= now <= 10.5s }
+fn is_resume_pressed(now: Duration) -> Bool { 32s <= now <= 33.5s }
 fn light(cue: CueId, now: Duration) { say(now, "{label(cue)} FIRED") }
 
 fn prepare(edit panel: Panel, edit armed_rails: List<ArmedRail>) {

@@ -13,7 +13,7 @@ fn say(at: Duration, line: Str) { Console.print("{at.float_seconds().to_fixed(1)
 // These stand in for the hardware. The music starts at 10 s, and is read five times a second.
 fn has_continuity(_cue: CueId, _current: Microamps) -> Bool { true }
 fn is_dead_man_down(now: Duration) -> Bool { now >= 10s }
-fn is_start_pressed(now: Duration) -> Bool { now == 10_400ms }
+fn is_start_pressed(now: Duration) -> Bool { 10.4s <= now <= 11.4s }
 fn light(cue: CueId, now: Duration) { say(now, "cue {cue.rail}.{cue.position} FIRED") }
 
 fn new_music_position(now: Duration) -> Duration? {
