@@ -47,11 +47,11 @@ fn prepare(edit panel: Panel, edit armed_rails: List<ArmedRail>) {
 }
 
 // Call this many times a second, since a cue that's over 250 ms late is skipped.
-fn tick(edit panel: Panel, now: Duration) {
+fn tick(edit panel: Panel, now: Duration, wants_start: Bool, wants_resume: Bool) {
   // Report only a real press, and resume only when the operator asks.
   if is_dead_man_down(now) { panel.press_dead_man(now) }
-  if is_start_pressed(now) { panel.start_show(now) }
-  if is_resume_pressed(now) { panel.resume_show(now) }
+  if wants_start { panel.start_show(now) }
+  if wants_resume { panel.resume_show(now) }
   for cue in panel.advance_show(now) { light(cue, now) }
 }
 
@@ -74,17 +74,23 @@ fn describe_entry(state: EntryState) -> Text {
   }
 }
 
-fn main() {
+fn play(
+  entries: [ScriptEntry],
+  is_start_down: fn(Duration) -> Bool,
+  is_resume_down: fn(Duration) -> Bool,
+) {
   class = IgniterClass.new(Microamps(200_000))  // Take the real figure from the data sheet.
   var panel = Panel.new(1, [[class, class, class], [class]])
-  panel.load_script(script)
+  panel.load_script(entries)
 
   var armed_rails = List<ArmedRail>()
   prepare(edit panel, edit armed_rails) catch reason { say(2s, "refused: {reason}") }
   for ms in 10_000..40_000 by 10 {
     now = ms * 1ms
     before = panel.show_state()
-    tick(edit panel, now) catch reason { say(now, "refused: {reason}") }
+    wants_start = is_start_down(now)
+    wants_resume = is_resume_down(now)
+    tick(edit panel, now, wants_start, wants_resume) catch reason { say(now, "refused: {reason}") }
     if panel.show_state() != before { say(now, describe_show(panel)) }
   }
 
@@ -94,3 +100,5 @@ fn main() {
     Console.print("{label(entry.cue)} {describe_entry(entry.state)}")
   }
 }
+
+fn main() { play(script, is_start_pressed, is_resume_pressed) }

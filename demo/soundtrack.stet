@@ -30,9 +30,9 @@ fn prepare(edit panel: Panel, edit armed_rails: List<ArmedRail>) {
   }
 }
 
-fn tick(edit panel: Panel, now: Duration) {
+fn tick(edit panel: Panel, now: Duration, wants_start: Bool) {
   if is_dead_man_down(now) { panel.press_dead_man(now) }
-  if is_start_pressed(now) { panel.start_show(now) }
+  if wants_start { panel.start_show(now) }
   if new_music_position(now) is some(position) {
     // Catch a refusal here, so that a bad reading doesn't keep the show from advancing.
     panel.report_music_position(position, now) catch reason { say(now, "ignored: {reason}") }
@@ -41,7 +41,7 @@ fn tick(edit panel: Panel, now: Duration) {
   for cue in panel.advance_show(now) { light(cue, now) }
 }
 
-fn main() {
+fn play(is_start_down: fn(Duration) -> Bool) {
   class = IgniterClass.new(Microamps(200_000))  // Take the real figure from the data sheet.
   var panel = Panel.new(1, [[class, class]])
   panel.load_script(script)
@@ -50,8 +50,11 @@ fn main() {
   prepare(edit panel, edit armed_rails) catch reason { say(2s, "refused: {reason}") }
   for ms in 10_000..15_000 by 10 {
     now = ms * 1ms
-    tick(edit panel, now) catch reason { say(now, "refused: {reason}") }
+    wants_start = is_start_down(now)
+    tick(edit panel, now, wants_start) catch reason { say(now, "refused: {reason}") }
   }
 
   for armed in take armed_rails { panel.disarm(take armed, 15s) }
 }
+
+fn main() { play(is_start_pressed) }
