@@ -81,6 +81,8 @@ cues that come back.
 
 - A show also holds when the key is removed, and at the instant that the last press becomes 2000 ms
   old. Only `resume_show` restarts it, so call that only when the operator asks.
+- Start or resume once for each push of the button, however long it stays down, or a stuck button
+  will restart a show that holds. If a push is refused, **catch that, and go on advancing.**
 - A show runs whether or not its rails are armed, and skips the cues that can't fire. So call
   `check_script` before you start or resume, above all once the key has been removed.
 - Testing, arming and firing by hand work during a show too. The show never uses the marked

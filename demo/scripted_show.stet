@@ -28,6 +28,15 @@ fn is_start_pressed(now: Duration) -> Bool { 10s <= now <= 10.5s }
 fn is_resume_pressed(now: Duration) -> Bool { 32s <= now <= 33.5s }
 fn light(cue: CueId, now: Duration) { say(now, "{label(cue)} FIRED") }
 
+// A finger keeps a button down for many ticks, and that has to count as one push.
+type Button { was_down: Bool = false }
+
+fn Button.is_new_push(edit self, is_down: Bool) -> Bool {
+  is_new = is_down and not @was_down
+  @was_down = is_down
+  is_new
+}
+
 fn prepare(edit panel: Panel, edit armed_rails: List<ArmedRail>) {
   panel.turn_key_on(0s)
   for rail in 0..2 { armed_rails.push(panel.arm(rail, 1s)) }
@@ -50,8 +59,16 @@ fn prepare(edit panel: Panel, edit armed_rails: List<ArmedRail>) {
 fn tick(edit panel: Panel, now: Duration, wants_start: Bool, wants_resume: Bool) {
   // Report only a real press, and resume only when the operator asks.
   if is_dead_man_down(now) { panel.press_dead_man(now) }
-  if wants_start { panel.start_show(now) }
-  if wants_resume { panel.resume_show(now) }
+
+  // Catch each refusal here, so that a stray push doesn't keep the show from advancing.
+  if wants_start {
+    panel.start_show(now) catch reason { say(now, "refused: {reason}") }
+  }
+
+  if wants_resume {
+    panel.resume_show(now) catch reason { say(now, "refused: {reason}") }
+  }
+
   for cue in panel.advance_show(now) { light(cue, now) }
 }
 
@@ -85,11 +102,13 @@ fn play(
 
   var armed_rails = List<ArmedRail>()
   prepare(edit panel, edit armed_rails) catch reason { say(2s, "refused: {reason}") }
+
+  var start_button = Button {}, resume_button = Button {}
   for ms in 10_000..40_000 by 10 {
     now = ms * 1ms
     before = panel.show_state()
-    wants_start = is_start_down(now)
-    wants_resume = is_resume_down(now)
+    wants_start = start_button.is_new_push(is_start_down(now))
+    wants_resume = resume_button.is_new_push(is_resume_down(now))
     tick(edit panel, now, wants_start, wants_resume) catch reason { say(now, "refused: {reason}") }
     if panel.show_state() != before { say(now, describe_show(panel)) }
   }

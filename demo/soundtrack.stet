@@ -21,6 +21,15 @@ fn new_music_position(now: Duration) -> Duration? {
   if now == 12s { 47s } else { now - 10s }
 }
 
+// A finger keeps a button down for many ticks, and that has to count as one push.
+type Button { was_down: Bool = false }
+
+fn Button.is_new_push(edit self, is_down: Bool) -> Bool {
+  is_new = is_down and not @was_down
+  @was_down = is_down
+  is_new
+}
+
 fn prepare(edit panel: Panel, edit armed_rails: List<ArmedRail>) {
   panel.turn_key_on(0s)
   armed_rails.push(panel.arm(0, 1s))
@@ -32,9 +41,14 @@ fn prepare(edit panel: Panel, edit armed_rails: List<ArmedRail>) {
 
 fn tick(edit panel: Panel, now: Duration, wants_start: Bool) {
   if is_dead_man_down(now) { panel.press_dead_man(now) }
-  if wants_start { panel.start_show(now) }
+
+  // Catch each refusal here, so that a stray push or a bad reading doesn't keep the show from
+  // advancing.
+  if wants_start {
+    panel.start_show(now) catch reason { say(now, "refused: {reason}") }
+  }
+
   if new_music_position(now) is some(position) {
-    // Catch a refusal here, so that a bad reading doesn't keep the show from advancing.
     panel.report_music_position(position, now) catch reason { say(now, "ignored: {reason}") }
   }
 
@@ -48,9 +62,11 @@ fn play(is_start_down: fn(Duration) -> Bool) {
 
   var armed_rails = List<ArmedRail>()
   prepare(edit panel, edit armed_rails) catch reason { say(2s, "refused: {reason}") }
+
+  var start_button = Button {}
   for ms in 10_000..15_000 by 10 {
     now = ms * 1ms
-    wants_start = is_start_down(now)
+    wants_start = start_button.is_new_push(is_start_down(now))
     tick(edit panel, now, wants_start) catch reason { say(now, "refused: {reason}") }
   }
 
