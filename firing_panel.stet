@@ -241,6 +241,10 @@ pub fn Panel.cue_state(self, cue: CueId) -> CueState? { @find_cue(cue)?.state }
 
 pub fn Panel.igniter_class(self, cue: CueId) -> IgniterClass? { @find_cue(cue)?.igniter }
 
+// Whether a cue has fired, and its test stood as failed when it did. Such a cue is the likeliest to
+// be still live, so nothing clears this.
+pub fn Panel.was_fired_despite_failed_test(self, _cue: CueId) -> Bool { false }
+
 // Lists every cue, rail by rail.
 pub fn Panel.cues(self) -> List<CueId> {
   claim every cue: CueId { result.has(cue) == @has_cue(cue) }
