@@ -120,6 +120,16 @@ pub unique type Panel {
     }
   }
 
+  // A cue reads as fired despite a failed test from the report that takes it from failed to fired,
+  // and never stops.
+  claim every pub method {
+    every cue: CueId {
+      @was_fired_despite_failed_test(cue)
+        == ((old self).was_fired_despite_failed_test(cue)
+          or ((old self).cue_state(cue) == :failed and @has_fired(cue)))
+    }
+  }
+
   // A failed test stands until the rail is armed again.
   claim every pub method except [arm, fire_despite_failed_test] {
     every cue: CueId {
@@ -228,6 +238,7 @@ pub fn Panel.new(id: Int, rails: [List<IgniterClass>]) -> Panel {
     if result.has_cue(cue) { result.cue_state(cue) == :untested }
   }
 
+  claim every cue: CueId { not result.was_fired_despite_failed_test(cue) }
   claim every cue: CueId {
     result.igniter_class(cue) == rails.get(cue.rail)?.get(cue.position)
   }

@@ -82,6 +82,14 @@ fn Model.has_fired(self, rail: Index, position: Index) -> Bool {
   @last(:fire(rail, position)) >= 0 or @last(:fire_anyway(rail, position)) >= 0
 }
 
+// Looks at the log as it was when the cue fired.
+fn Model.had_failed_when_fired(self, rail: Index, position: Index) -> Bool {
+  fired_at = max(@last(:fire(rail, position)), @last(:fire_anyway(rail, position)))
+  if fired_at < 0 { return false }
+  before = Model { log: @log[..fired_at] }
+  before.last(:failed(rail, position)) > before.last(:arm(rail))
+}
+
 fn Model.is_spent(self, rail: Index) -> Bool {
   @has_fired(rail, 0) and (rail == 1 or @has_fired(rail, 1))
 }
@@ -344,6 +352,8 @@ fn compare(steps: [(Pause, Step)]) {
       == all_cues.filter(cue => model.allows(:fire(cue.rail, cue.position), ms))
     expect panel.testable_cues().map(allowed => allowed.cue)
       == all_cues.filter(cue => model.is_testable(cue.rail, cue.position))
+    expect all_cues.filter(cue => panel.was_fired_despite_failed_test(cue))
+      == all_cues.filter(cue => model.had_failed_when_fired(cue.rail, cue.position))
     for rail in 0..2 {
       expect (panel.rail_state(rail) == :armed) == model.is_armed(rail)
       expect (panel.rail_state(rail) == :fired) == model.is_spent(rail)
