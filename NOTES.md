@@ -23,12 +23,14 @@ None.
     negative.
 12. The music's corrections since a show was last started or resumed never add up to more than
     1000 ms either way.
+13. A cue reads as fired despite a failed test exactly when it was, and nothing clears that.
 
 ## Other rules
 - A test uses a fifth of the no-fire current, rounded down, and never more than 50 mA.
 - A later pass undoes a failed test only after the rail has been disarmed and armed again. The
   failure then leaves no trace, so a mended cue can fire under a venue's ban.
 - A cue that was never tested doesn't fire, even through the marked function.
+- A cue that the panel doesn't have reads as not fired despite a failed test.
 - A cue that didn't light can't be fired again.
 - A report whose time is earlier than one before it is refused, unless it removes the key, disarms a
   rail, fails a test, or holds or stops the show. So one time far in the future stops the panel

@@ -59,6 +59,7 @@ microseconds since 1970.
 | `fireable_cues(now)`, `fire_refusal(cue, now)` | Say which cues may fire now, or why one may not. |
 | `fire(cue, at)` | Records a cue that passed its test as fired. |
 | `fire_despite_failed_test(cue, at)` | The same, and also accepts a cue that failed its test. |
+| `was_fired_despite_failed_test(cue)` | Says if a cue's test stood as failed when it was fired. **Such a cue may well be still live,** though it reads as fired, so check before you clear the site. It lasts as long as the panel. |
 | `cues()`, `rail_state(rail)`, `cue_state(cue)`, `igniter_class(cue)` | Read the panel, for a display. |
 
 ## Running a scripted show
@@ -142,6 +143,8 @@ which cues fired or failed.
   press. Questions such as `fireable_cues(now)` aren't reports, and don't move the time.
 - Removing the key disarms every rail. Only `arm` arms one, and only with the key on.
 - A cue that has failed a test since its rail was armed fires only through the marked function.
+- A cue reads as fired despite a failed test exactly when its test stood as failed as it fired, and
+  nothing clears that.
 - The lists of cues that may be tested and fired have just the cues that the rules allow, in order
   and each once. `fire` accepts each cue that's listed for that time.
 - `disarm` leaves its rail fired or disarmed, and a rail is fired only if all its cues are.

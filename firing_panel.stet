@@ -36,7 +36,11 @@ pub data CueId { rail: Int, position: Int }
 // A cue that may be tested, and the current to test it with.
 pub data CueTest { cue: CueId, current: Microamps }
 
-type Cue { igniter: IgniterClass, state: CueState = :untested }
+type Cue {
+  igniter: IgniterClass,
+  state: CueState = :untested,
+  was_fired_despite_failed_test: Bool = false,
+}
 
 // The switch is on while the caller holds the rail's ArmedRail, which can outlast the arming.
 type Rail { cues: List<Cue>, state: RailState = :disarmed, is_switch_on: Bool = false }
@@ -254,7 +258,9 @@ pub fn Panel.igniter_class(self, cue: CueId) -> IgniterClass? { @find_cue(cue)?.
 
 // Whether a cue has fired, and its test stood as failed when it did. Such a cue is the likeliest to
 // be still live, so nothing clears this.
-pub fn Panel.was_fired_despite_failed_test(self, _cue: CueId) -> Bool { false }
+pub fn Panel.was_fired_despite_failed_test(self, cue: CueId) -> Bool {
+  @find_cue(cue) is some(found) and found.was_fired_despite_failed_test
+}
 
 // Lists every cue, rail by rail.
 pub fn Panel.cues(self) -> List<CueId> {
@@ -592,6 +598,7 @@ fn Panel.has_recent_press(self, now: Duration) -> Bool {
 fn Rail.mark_fired(edit self, position: Size) {
   require position < @cues.size
 
+  if @cues[position].state == :failed { @cues[position].was_fired_despite_failed_test = true }
   @cues[position].state = :fired
   if @cues.all(cue => cue.state == :fired) { @state = :fired }
 }
