@@ -11,12 +11,14 @@ cp ./*.stet "$work/package"
 stet new "$work/venue" tool empty > /dev/null
 cd "$work/venue"
 stet add ../package pyro/firing_panel > /dev/null
+stet add ../package other/firing_panel > /dev/null
+copy=pyro/firing_panel
 cp package.stet ../starter.stet
 
 # Writes a program that arms a rail, fails its cue's test and then runs the given lines.
 program() {
   cat > src/main.stet <<END
-import pyro/firing_panel { CueId, IgniterClass, Microamps, Panel }
+import $copy { CueId, IgniterClass, Microamps, Panel }
 
 fn main() {
   cue = CueId { rail: 0, position: 0 }
@@ -83,6 +85,12 @@ ban_works
 echo "the README's ban works in a project that had no block"
 { grep -E '^(stet|package) ' ../starter.stet; printf 'limits\n%s\n' "$ban"; } > package.stet
 ban_works
+
+echo "the README's block covers a second copy of the package"
+limits "$first_line" "$ban"
+copy=other/firing_panel
+ban_works
+copy=pyro/firing_panel
 
 echo "the README's block covers a second program"
 limits "$first_line" "$ban"
