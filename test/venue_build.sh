@@ -57,11 +57,17 @@ echo "with no ban, the marked function fires a failed cue"
 program "$fire_anyway" "$disarm"
 prints fired
 
+# Takes the file that calls the marked function, and then what to build if it isn't the main program.
+is_banned() {
+  is_rejected_as over-limits "$2"
+  grep -q "^$1:.* error: over-limits: .*$copy.*Panel.fire_despite_failed_test" build.log \
+    || { cat build.log; exit 1; }
+}
+
 # Checks that package.stet's ban rejects the marked function, and nothing else.
 ban_works() {
   program "$fire_anyway" "$disarm"
-  is_rejected_as over-limits
-  grep -q "error: .*Panel.fire_despite_failed_test" build.log || { cat build.log; exit 1; }
+  is_banned src/main.stet
   program "$fire" "$disarm"
   prints disarmed
 }
@@ -86,25 +92,23 @@ echo "the README's ban works in a project that had no block"
 { grep -E '^(stet|package) ' ../starter.stet; printf 'limits\n%s\n' "$ban"; } > package.stet
 ban_works
 
-echo "the README's block covers a second copy of the package"
-limits "$first_line" "$ban"
-copy=other/firing_panel
-ban_works
-copy=pyro/firing_panel
+# Checks that the README's block keeps every kind of caller from the marked function of $copy.
+ban_covers_copy() {
+  echo "the README's block covers $copy in the main program"
+  limits "$first_line" "$ban"
+  ban_works
 
-echo "the README's block covers a second program"
-limits "$first_line" "$ban"
-mkdir src/second
-program "$fire_anyway" "$disarm"
-mv src/main.stet src/second
-program "$fire" "$disarm"
-is_rejected_as over-limits src/second/main.stet
-grep -q "second/main uses pyro/firing_panel.Panel.fire_despite_failed_test" build.log
-rm -r src/second
+  echo "and in a second program"
+  mkdir src/second
+  program "$fire_anyway" "$disarm"
+  mv src/main.stet src/second
+  program "$fire" "$disarm"
+  is_banned src/second/main.stet src/second/main.stet
+  rm -r src/second
 
-echo "and a library that's built for firmware"
-cat > src/firmware.stet <<END
-import pyro/firing_panel { CueId, Panel }
+  echo "and in a library that's built for firmware"
+  cat > src/firmware.stet <<END
+import $copy { CueId, Panel }
 
 export fn force(rail: Int, position: Int) {
   cue = CueId { rail, position }
@@ -112,38 +116,40 @@ export fn force(rail: Int, position: Int) {
   $fire_anyway
 }
 END
-is_rejected_as over-limits "src/firmware.stet --lib c -o ../firmware"
-grep -q "firmware uses pyro/firing_panel.Panel.fire_despite_failed_test" build.log
-rm src/firmware.stet
+  is_banned src/firmware.stet "src/firmware.stet --lib c -o ../firmware"
+  rm src/firmware.stet
 
-mkdir helper
-cat > helper/helper.stet <<END
+  mkdir helper
+  cat > helper/helper.stet <<END
 pub module
 
-import pyro/firing_panel { CueId, Panel }
+import $copy { CueId, Panel }
 
 pub fn force(edit panel: Panel, cue: CueId) uses Panel.fire_despite_failed_test {
   $fire_anyway
 }
 END
-program "helper.force(edit panel, cue)" "$disarm"
-{ echo "import helper"; cat src/main.stet; } > main.new
-mv main.new src/main.stet
-entry='folder helper restricted'
-grant='  may use firing_panel.Panel.fire_despite_failed_test'
+  program "helper.force(edit panel, cue)" "$disarm"
+  { echo "import helper"; cat src/main.stet; } > main.new
+  mv main.new src/main.stet
+  entry='folder helper restricted'
+  grant="  may use firing_panel.Panel.fire_despite_failed_test"
 
-echo "another package can call the marked function only if it's granted that"
-{ cat ../starter.stet; echo "$entry"; } > package.stet
-is_rejected_as package-not-granted
-echo "$grant" >> package.stet
-prints fired
+  echo "another package can call the marked function only if it's granted that"
+  { cat ../starter.stet; echo "$entry"; } > package.stet
+  is_rejected_as package-not-granted
+  echo "$grant" >> package.stet
+  prints fired
 
-echo "and a ban covers it even then"
-limits "limits src/main.stet" "$ban"
-printf '%s\n' "$entry" "$grant" >> package.stet
-is_rejected_as over-limits
-grep -q "error: .*Panel.fire_despite_failed_test" build.log
-rm -r helper
+  echo "and the ban covers it even then"
+  limits "$first_line" "$ban"
+  printf '%s\n' "$entry" "$grant" >> package.stet
+  is_banned '.*'
+  rm -r helper
+}
+
+# The README's own name is last, since the rest of this script uses it.
+for copy in other/firing_panel pyro/firing_panel; do ban_covers_copy; done
 limits "limits src/main.stet" "$ban"
 
 echo "the README's example runs under the ban, and is proved not to panic"
