@@ -117,11 +117,19 @@ a show that's started 400 ms late. Run it with `stet run demo/soundtrack.stet`.
 
 ## Forbidding cues that failed their test
 `fire_despite_failed_test` is the marked function. To forbid it, make the `limits` block in the
-venue's package.stet begin like this. A program or a library that calls it then doesn't build.
+venue's package.stet begin like this. A program or a library that calls it then doesn't build,
+whichever copy of the package it uses, and whatever name that was added under.
 
     limits
-      nobody may use pyro/firing_panel.Panel.fire_despite_failed_test
+      nobody may use other opt-outs
 
+- **That also forbids other opt-outs,** which are the calls that turn off a safe default, whether
+  they're Stet's or another package's. `system.any_path`, `net.any_host` and `exec.any_argument` are
+  some, and `stet needs` lists those that your program uses. To allow one, add a line that names it,
+  such as `only src/main may use system.any_path`. Never add one for the marked function, though
+  the compiler's error suggests it.
+- Add each copy with `stet add`. Files that are pasted into your project, even as a `trusted` folder,
+  count as your own code, and the ban doesn't cover those.
 - Take the path off the block's first line. `stet new` writes `limits src/main.stet`, and a ban
   there leaves out any other program, and any library that you build for firmware with `--lib`.
 - A program can have only one block, so change the one that's there, and don't start a second.

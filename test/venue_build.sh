@@ -84,8 +84,8 @@ echo "the README's ban works in the block that stet new wrote"
 limits "limits src/main.stet" "$ban"
 ban_works
 
-echo "so does a ban on all opt-outs"
-limits "limits src/main.stet" "  nobody may use other opt-outs"
+echo "so does a ban that names the marked function, for that one copy"
+limits "limits src/main.stet" "  nobody may use $copy.Panel.fire_despite_failed_test"
 ban_works
 
 echo "the README's ban works in a project that had no block"
@@ -150,6 +150,25 @@ END
 
 # The README's own name is last, since the rest of this script uses it.
 for copy in other/firing_panel pyro/firing_panel; do ban_covers_copy; done
+
+# Writes a program that has another opt-out, and then the given line.
+program_with_any_path() {
+  program 'Console.print("{system.any_path("cues")}")' "$1" "$disarm"
+  { echo "import system"; cat src/main.stet; } > main.new
+  mv main.new src/main.stet
+}
+
+echo "the README's ban forbids other opt-outs too"
+limits "$first_line" "$ban"
+program_with_any_path "$fire"
+is_rejected_as over-limits
+grep -q "error: .*system.any_path" build.log || { cat build.log; exit 1; }
+
+echo "the README's line allows one of those, and not the marked function"
+limits "$first_line" "$ban" "$(sed -n 's/.*`\(only src.main may use [^`]*\)`.*/  \1/p' "$readme")"
+prints "$(printf 'cues\ndisarmed')"
+program_with_any_path "$fire_anyway"
+is_banned src/main.stet
 limits "limits src/main.stet" "$ban"
 
 echo "the README's example runs under the ban, and is proved not to panic"
