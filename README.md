@@ -5,6 +5,13 @@ You report what the operator does, and when. It says which cues may be tested, a
 which may fire, and it can run a timed script. It reads no clock and drives no hardware, so firmware
 and simulators can share it.
 
+An armed rail can never be forgotten, and that puts a limit on each of those uses:
+- **Firmware in another language can't arm a rail in one call and disarm it in a later one.** Such a
+  library doesn't build. Write the event loop in Stet, and have it call your firmware. See
+  [Firmware in another language](#firmware-in-another-language).
+- **A web page can't keep a panel between events.** Keep the reports, and replay them on a new panel
+  at each event. See [A simulator on a web page](#a-simulator-on-a-web-page).
+
 Add it to your project, where DIR is this folder:
 
     stet add DIR pyro/firing_panel
@@ -138,6 +145,118 @@ whichever copy of the package it uses, and whatever name that was added under.
 - The ban doesn't stop a crew from disarming the rail, arming it again and testing the cue anew. If
   it then passes, `fire` accepts it.
 
+## Firmware in another language
+A library can't leave an `ArmedRail` with its caller, who could drop it. So export one call that runs
+the whole event loop, and disarms what's left before it returns. It reaches your hardware through a
+port, whose functions you write in your own language. Build this with
+`stet build src/firmware.stet --lib c -o out`, or `rust` or `python`, and call `run_panel` once.
+`stet doc C-API` shows the C side.
+
+```stet file=src/firmware.stet
+import pyro/firing_panel { ArmedRail, Continuity, CueId, IgniterClass, Microamps, Panel }
+
+const e_match = IgniterClass.new(Microamps(200_000))
+
+pub type Action = key_on | key_out | arm(Int) | disarm(Int) | check(CueId) | press | fire(CueId)
+pub data Event { action: Action, at: Duration }
+
+// Your firmware provides these.
+pub port Hardware {
+  next_event() -> Event?  // Waits for the operator, and gives none to shut down.
+  measure(cue: CueId, microamps: Int) -> Continuity
+  light(cue: CueId)
+  show_refusal(reason: Str)
+}
+
+fn report(edit panel: Panel, edit held: List<ArmedRail>, action: Action, at: Duration) {
+  match action {
+    :key_on => panel.turn_key_on(at)
+    :key_out => panel.remove_key(at)
+    :arm(rail) => held.push(panel.arm(rail, at))
+    :disarm(rail) => {
+      index = held.find_where(armed => armed.rail == rail) else return
+      panel.disarm(held.remove(index), at)
+    }
+    :check(cue) => panel.record_test(cue, Hardware.measure(cue, Int(panel.test_current(cue))), at)
+    :press => panel.press_dead_man(at)
+    :fire(cue) => {
+      panel.fire(cue, at)
+      Hardware.light(cue)
+    }
+  }
+}
+
+export fn run_panel() {
+  var panel = Panel.new(1, [[e_match]])
+  var held = List<ArmedRail>()
+  while Hardware.next_event() is some(event) {
+    report(edit panel, edit held, event.action, event.at) catch reason {
+      Hardware.show_refusal("{reason}")
+    }
+  }
+
+  for armed in take held { panel.disarm(take armed, panel.latest_time else 0s) }
+}
+```
+
+To run a scripted show, add an event that comes many times a second, and advance the show on it.
+
+## A simulator on a web page
+A page's var can't hold a `Panel` or an `ArmedRail`. So keep each report with its time, and work out
+what to show by replaying them all on a new panel. Each replay fires the same cues again, so it
+should only return what to show, and never drive real hardware. It also takes longer as the reports
+pile up, so clear them for each new exercise. This page goes in a project from `stet new DIR web`.
+
+```stet file=site/src/app.stet
+import pyro/firing_panel { ArmedRail, CueId, IgniterClass, Microamps, Panel }
+
+type Action = key_on | arm | pass_test | press | fire | disarm
+
+const cue = CueId { rail: 0, position: 0 }
+const e_match = IgniterClass.new(Microamps(200_000))
+
+var opened_at = Clock.monotonic()
+var reports = List<(Action, Duration)>()
+
+fn report(edit panel: Panel, edit held: List<ArmedRail>, action: Action, at: Duration) {
+  match action {
+    :key_on => panel.turn_key_on(at)
+    :arm => held.push(panel.arm(0, at))
+    :pass_test => panel.record_test(cue, :passed, at)
+    :press => panel.press_dead_man(at)
+    :fire => panel.fire(cue, at)
+    :disarm => if held.pop() is some(armed) { panel.disarm(take armed, at) }
+  }
+}
+
+// Replays every report on a new panel, and returns what to show.
+fn replay(reports: [(Action, Duration)]) -> Text {
+  var panel = Panel.new(1, [[e_match]])
+  var held = List<ArmedRail>(), refusal = ""
+  for (action, at) in reports {
+    refusal = ""
+    report(edit panel, edit held, action, at) catch reason { refusal = ", refused: {reason}" }
+  }
+
+  // Read the panel first, since this replay's rails have to be disarmed before it ends.
+  rail_state = panel.rail_state(0) else panic("rail 0 exists")
+  cue_state = panel.cue_state(cue) else panic("the cue exists")
+  for armed in take held { panel.disarm(take armed, panel.latest_time else 0s) }
+  "rail {rail_state}, cue {cue_state}{refusal}"
+}
+
+view Page() {
+  <main>
+    for action in Action.all {
+      <button on.click={@reports.push((action, Clock.monotonic() - @opened_at))}>
+        {action.name}
+      </button>
+    }
+    <p>{replay(@reports)}</p>
+  </main>
+}
+```
+
 ## What's proved
 A report is any call that takes a time `at`. These rules hold for the reports that you give, and the
 package can't tell if those are true. Nothing is saved, so after a restart a new panel doesn't know
@@ -215,4 +334,5 @@ theirs unnoticed, though each panel still has to get one.
 wording, and that a venue's ban stops a build. So are that a script's ties fire as listed, that an
 advance and the check list their cues in firing order, and that a show of 10,000 cues runs quickly.
 Generated sequences of reports, with and without a show, are also compared with a separate model.
-test/interface.sh fails if the package gains a public call that the panel's claims wouldn't cover.
+test/firmware_and_page.sh runs the library above from C and the page in a simulated browser, and
+checks the limit of each. test/interface.sh fails if the package gains a public call that the panel's claims wouldn't cover.
