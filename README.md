@@ -135,8 +135,8 @@ whichever copy of the package it uses, and whatever name that was added under.
   some, and `stet needs` lists those that your program uses. To allow one, add a line that names it,
   such as `only src/main may use system.any_path`. Never add one for the marked function, though
   the compiler's error suggests it.
-- Add each copy with `stet add`. Files that are pasted into your project, even as a `trusted` folder,
-  count as your own code, and the ban doesn't cover those.
+- Add each copy with `stet add`. Files that are pasted into your project, even as a `trusted`
+  folder, count as your own code, and the ban doesn't cover those.
 - Take the path off the block's first line. `stet new` writes `limits src/main.stet`, and a ban
   there leaves out any other program, and any library that you build for firmware with `--lib`.
 - A program can have only one block, so change the one that's there, and don't start a second.
@@ -146,9 +146,9 @@ whichever copy of the package it uses, and whatever name that was added under.
   it then passes, `fire` accepts it.
 
 ## Firmware in another language
-A library can't leave an `ArmedRail` with its caller, who could drop it. So export one call that runs
-the whole event loop, and disarms what's left before it returns. It reaches your hardware through a
-port, whose functions you write in your own language. Build this with
+A library can't leave an `ArmedRail` with its caller, who could drop it. So export one call that
+runs the whole event loop, and disarms what's left before it returns. It reaches your hardware
+through a port, whose functions you write in your own language. Build this with
 `stet build src/firmware.stet --lib c -o out`, or `rust` or `python`, and call `run_panel` once.
 `stet doc C-API` shows the C side.
 
@@ -335,4 +335,5 @@ wording, and that a venue's ban stops a build. So are that a script's ties fire 
 advance and the check list their cues in firing order, and that a show of 10,000 cues runs quickly.
 Generated sequences of reports, with and without a show, are also compared with a separate model.
 test/firmware_and_page.sh runs the library above from C and the page in a simulated browser, and
-checks the limit of each. test/interface.sh fails if the package gains a public call that the panel's claims wouldn't cover.
+checks the limit of each. test/interface.sh fails if the package gains a public call that the
+panel's claims wouldn't cover.

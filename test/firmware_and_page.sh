@@ -139,7 +139,8 @@ passes test
 echo "the ban covers a page, with either copy"
 for copy in pyro/firing_panel other/firing_panel; do
   copy_sample site/src/app.stet
-  sed "s|pyro/firing_panel|$copy|; s/panel.fire(/panel.fire_despite_failed_test(/" site/src/app.stet > new
+  sed "s|pyro/firing_panel|$copy|; s/panel.fire(/panel.fire_despite_failed_test(/" \
+    site/src/app.stet > new
   mv new site/src/app.stet
   is_rejected_as over-limits
   grep -q "error: .*$copy.*Panel.fire_despite_failed_test" stet.log || { cat stet.log; exit 1; }

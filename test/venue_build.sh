@@ -57,7 +57,7 @@ echo "with no ban, the marked function fires a failed cue"
 program "$fire_anyway" "$disarm"
 prints fired
 
-# Takes the file that calls the marked function, and then what to build if it isn't the main program.
+# Takes the file that calls the marked function, and then what to build, as above.
 is_banned() {
   is_rejected_as over-limits "$2"
   grep -q "^$1:.* error: over-limits: .*$copy.*Panel.fire_despite_failed_test" build.log \
