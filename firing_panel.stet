@@ -265,7 +265,7 @@ pub fn Panel.was_fired_despite_failed_test(self, cue: CueId) -> Bool {
 // Lists every cue, rail by rail.
 pub fn Panel.cues(self) -> List<CueId> {
   claim every cue: CueId { result.has(cue) == @has_cue(cue) }
-  claim is_in_order(result)
+  claim is_sorted_rail_by_rail(result)
 
   var cues = List<CueId>()
   for rail in 0..@rails.size {
@@ -308,7 +308,7 @@ fn Panel.advance_time(edit self, at: Duration) {
 // The key
 
 pub fn Panel.turn_key_on(edit self, at: Duration) fails Refusal {
-  claim if (old self).is_late(at) { fails :out_of_order } else { succeeds }
+  claim if (old self).is_backdated(at) { fails :out_of_order } else { succeeds }
   claim @is_key_on == (succeeds or old @is_key_on)
   claim @latest_time == (old self).time_after(at)
   claim @rails == old @rails
@@ -432,16 +432,16 @@ fn Rail.disarm(edit self) {
 // Lists the cues that may be tested, rail by rail.
 pub fn Panel.testable_cues(self) -> List<CueTest> {
   // No test in the list can light its igniter.
-  claim every allowed in result {
-    @igniter_class(allowed.cue) is some(class)
-      and 0 < Int(allowed.current) < Int(class.no_fire_current)
+  claim every cue_test in result {
+    @igniter_class(cue_test.cue) is some(class)
+      and 0 < Int(cue_test.current) < Int(class.no_fire_current)
   }
 
-  claim every allowed in result { @is_rated_current(allowed.cue, allowed.current) }
-  claim every allowed in result { @is_testable(allowed.cue) }
-  claim is_in_order(result.map(allowed => allowed.cue))
+  claim every cue_test in result { @is_rated_current(cue_test.cue, cue_test.current) }
+  claim every cue_test in result { @is_testable(cue_test.cue) }
+  claim is_sorted_rail_by_rail(result.map(cue_test => cue_test.cue))
   claim every cue: CueId {
-    if @is_testable(cue) { result.any(allowed => allowed.cue == cue) }
+    if @is_testable(cue) { result.any(cue_test => cue_test.cue == cue) }
   }
 
   @cues().filter_map(cue => CueTest { cue, current: @test_current(cue) catch _ { return none } })
@@ -466,10 +466,10 @@ pub fn Panel.test_current(self, cue: CueId) -> Microamps fails Refusal {
 }
 
 // Reports the result of a cue's continuity test. While the rail is armed, a failure counts whatever
-// its time, since refusing a late one would leave the cue free to fire on an earlier pass.
+// its time, since refusing a backdated one would leave the cue free to fire on an earlier pass.
 pub fn Panel.record_test(edit self, cue: CueId, outcome: Continuity, at: Duration) fails Refusal {
   claim succeeds
-    == ((old self).is_testable(cue) and (outcome == :failed or not (old self).is_late(at)))
+    == ((old self).is_testable(cue) and (outcome == :failed or not (old self).is_backdated(at)))
   claim if fails reason { (old self).is_true_of_cue(reason, cue, at) }
   claim if fails { @rails == old @rails }
   claim @latest_time == (old self).time_after(at)
@@ -502,7 +502,7 @@ fn Panel.live_cue(self, cue: CueId) -> Cue fails Refusal {
 
 // Reports a press of the dead-man switch. While it's held down, keep reporting it.
 pub fn Panel.press_dead_man(edit self, at: Duration) fails Refusal {
-  claim if (old self).is_late(at) { fails :out_of_order } else { succeeds }
+  claim if (old self).is_backdated(at) { fails :out_of_order } else { succeeds }
   claim @last_press == if succeeds { some(at) } else { old @last_press }
   claim @latest_time == (old self).time_after(at)
   claim @rails == old @rails
@@ -515,7 +515,7 @@ pub fn Panel.press_dead_man(edit self, at: Duration) fails Refusal {
 // Lists the cues that `fire` would accept now, rail by rail.
 pub fn Panel.fireable_cues(self, now: Duration) -> List<CueId> {
   claim every cue: CueId { result.has(cue) == @may_fire(cue, now) }
-  claim is_in_order(result)
+  claim is_sorted_rail_by_rail(result)
 
   @cues().filter(cue => @fire_refusal(cue, now) is none)
 }
@@ -611,7 +611,8 @@ pub spec fn Panel.has_reached(self, time: Duration) -> Bool {
   @latest_time is some(latest) and latest >= time
 }
 
-pub spec fn Panel.is_late(self, time: Duration) -> Bool {
+// Whether a report with this time would be out of order.
+pub spec fn Panel.is_backdated(self, time: Duration) -> Bool {
   @latest_time is some(latest) and latest > time
 }
 
@@ -623,7 +624,10 @@ pub spec fn Panel.is_switch_on(self, rail: Int) -> Bool {
 }
 
 pub spec fn Panel.may_arm(self, rail: Int, now: Duration) -> Bool {
-  @is_key_on and @rail_state(rail) == :disarmed and not @is_switch_on(rail) and not @is_late(now)
+  @is_key_on
+    and @rail_state(rail) == :disarmed
+    and not @is_switch_on(rail)
+    and not @is_backdated(now)
 }
 
 pub spec fn Panel.has_fired(self, cue: CueId) -> Bool { @cue_state(cue) == :fired }
@@ -654,7 +658,7 @@ pub spec fn Panel.is_rated_current(self, cue: CueId, current: Microamps) -> Bool
 // Whether what a refusal tells the operator is true.
 pub spec fn Panel.is_true_of_rail(self, reason: Refusal, rail: Int, now: Duration) -> Bool {
   match reason {
-    :out_of_order => @is_late(now)
+    :out_of_order => @is_backdated(now)
     :no_such_rail => @rail_state(rail) is none
     :key_off => not @is_key_on
     :switch_already_on => @is_switch_on(rail)
@@ -666,7 +670,7 @@ pub spec fn Panel.is_true_of_rail(self, reason: Refusal, rail: Int, now: Duratio
 // The same for a cue. A call that's given no time can't blame the time.
 pub spec fn Panel.is_true_of_cue(self, reason: Refusal, cue: CueId, time: Duration?) -> Bool {
   match reason {
-    :out_of_order => time is some(now) and @is_late(now)
+    :out_of_order => time is some(now) and @is_backdated(now)
     :no_such_cue => not @has_cue(cue)
     :key_off => not @is_key_on
     :not_armed => @rail_state(cue.rail) != :armed
@@ -682,7 +686,7 @@ pub spec fn Panel.is_true_of_cue(self, reason: Refusal, cue: CueId, time: Durati
 }
 
 // Rail by rail, and then by position, with no cue twice.
-pub spec fn is_in_order(cues: [CueId]) -> Bool {
+pub spec fn is_sorted_rail_by_rail(cues: [CueId]) -> Bool {
   every later in 0..cues.size {
     every earlier in 0..later {
       (cues[earlier].rail, cues[earlier].position) < (cues[later].rail, cues[later].position)

@@ -1,5 +1,5 @@
 // A failure can't pass through code that holds an ArmedRail, so these tests panic in its place.
-fn allowed<T: Any>(step: fn() -> T fails Refusal) -> T {
+fn or_panic<T: Any>(step: fn() -> T fails Refusal) -> T {
   step() catch reason { panic("refused: {reason}") }
 }
 
@@ -45,10 +45,10 @@ test "a rail that doesn't exist can't be armed" {
 test "removing the key disarms every rail, and putting it back arms none" {
   var panel = panel_with_key_on()
   first = panel.arm(0, 1s)
-  second = allowed(() => panel.arm(1, 1s))
+  second = or_panic(() => panel.arm(1, 1s))
   panel.remove_key(2s)
   expect panel.rail_state(0) == :disarmed and panel.rail_state(1) == :disarmed
-  allowed(() => panel.turn_key_on(3s))
+  or_panic(() => panel.turn_key_on(3s))
   expect panel.rail_state(0) == :disarmed and panel.rail_state(1) == :disarmed
 
   // The switch has to be turned off before it arms the rail again.
@@ -58,7 +58,7 @@ test "removing the key disarms every rail, and putting it back arms none" {
   panel.disarm(take second, 7s)
 }
 
-test "a late report can make the panel safe, and can't make it live" {
+test "a backdated report can make the panel safe, and can't make it live" {
   var panel = panel_with_key_on()
   armed = panel.arm(0, 10s)
   expect panel.cycle_switch(1, 9s) == :out_of_order
@@ -74,8 +74,8 @@ test "a panel doesn't take another's armed rail" {
   armed = panel.arm(0, 1s)
   var other = new_panel(id: 2)
   expect not other.can_take_back(armed)
-  allowed(() => other.turn_key_on(1s))
-  same_rail = allowed(() => other.arm(0, 1s))
+  or_panic(() => other.turn_key_on(1s))
+  same_rail = or_panic(() => other.arm(0, 1s))
   expect not other.can_take_back(armed)
   other.disarm(take same_rail, 2s)
   panel.disarm(take armed, 2s)
@@ -85,7 +85,7 @@ test "a panel with the same id doesn't take an armed rail whose switch it has of
   var panel = panel_with_key_on(), twin = panel_with_key_on()
   armed = panel.arm(0, 1s)
   expect not twin.can_take_back(armed)
-  other_rail = allowed(() => twin.arm(1, 1s))
+  other_rail = or_panic(() => twin.arm(1, 1s))
   expect not twin.can_take_back(armed)
   twin.disarm(take other_rail, 2s)
   panel.disarm(take armed, 2s)
@@ -94,7 +94,7 @@ test "a panel with the same id doesn't take an armed rail whose switch it has of
 test "panels with the same id that swap their armed rails both end disarmed" {
   var panel = panel_with_key_on(), twin = panel_with_key_on()
   from_panel = panel.arm(0, 1s)
-  from_twin = allowed(() => twin.arm(0, 1s))
+  from_twin = or_panic(() => twin.arm(0, 1s))
   twin.disarm(take from_panel, 2s)
 
   // The one that's left can only go to the panel that's still armed.
@@ -111,7 +111,7 @@ const lone_cue = CueId { rail: 1, position: 0 }
 fn with_armed_rail(steps: fn(edit Panel) fails Refusal) {
   var panel = panel_with_key_on()
   armed = panel.arm(0, 0s)
-  allowed(() => steps(edit panel))
+  or_panic(() => steps(edit panel))
   panel.disarm(take armed, 1h)
 }
 
@@ -150,15 +150,15 @@ test "a cue that passed can still fail, and then stays failed" {
     panel.record_test(first_cue, :failed, 2s)
     expect panel.record_test(first_cue, :passed, 3s) fails :continuity_failed
     expect panel.cue_state(first_cue) == :failed
-    expect panel.testable_cues().map(allowed => allowed.cue) == [second_cue]
+    expect panel.testable_cues().map(cue_test => cue_test.cue) == [second_cue]
   })
 }
 
 test "results can be read on a disarmed rail, and are cleared when it's armed again" {
   var panel = panel_with_key_on()
   armed = panel.arm(0, 1s)
-  allowed(() => panel.record_test(first_cue, :failed, 2s))
-  allowed(() => panel.record_test(second_cue, :passed, 2s))
+  or_panic(() => panel.record_test(first_cue, :failed, 2s))
+  or_panic(() => panel.record_test(second_cue, :passed, 2s))
   panel.disarm(take armed, 3s)
   expect panel.cue_state(first_cue) == :failed and panel.cue_state(second_cue) == :passed
   expect panel.cycle_switch(0, 4s) is none
@@ -242,7 +242,7 @@ test "a cue doesn't fire unless it passed its test" {
 }
 
 fn Panel.test_and_fire(edit self, cue: CueId, at: Duration) {
-  allowed(() => {
+  or_panic(() => {
     @record_test(cue, :passed, at)
     @press_dead_man(at)
     @fire(cue, at)
@@ -289,7 +289,7 @@ test "the marked function waives no other rule" {
   })
 }
 
-test "a failure that's reported late still counts, and a late pass doesn't" {
+test "a backdated failure still counts, and a backdated pass doesn't" {
   with_cue_ready((edit panel) => {
     panel.record_test(first_cue, :failed, 9s)
     expect panel.fire(first_cue, 10s) fails :continuity_failed

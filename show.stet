@@ -44,7 +44,7 @@ pub fn Panel.load_script(edit self, script: [ScriptEntry]) fails ScriptRefusal {
   claim succeeds
     == ((old self).show_state() is :no_script | :ready | :over
       and script.size > 0
-      and (old self).are_good(script, script.size))
+      and (old self).may_load_first(script, script.size))
   claim if fails reason {
     (old self).is_true_of_script(reason, script) and @show == old @show
   }
@@ -58,7 +58,7 @@ pub fn Panel.load_script(edit self, script: [ScriptEntry]) fails ScriptRefusal {
   }
 
   claim if succeeds {
-    every entry in @show.entries { @reading(entry) == :waiting }
+    every entry in @show.entries { @outcome_of(entry) == :waiting }
   }
 
   claim @rails == old @rails and @latest_time == old @latest_time
@@ -72,7 +72,7 @@ pub fn Panel.load_script(edit self, script: [ScriptEntry]) fails ScriptRefusal {
       listed.has(cue) == script[..index].any(earlier => earlier.cue == cue)
     }
 
-    invariant @are_good(script, index)
+    invariant @may_load_first(script, index)
 
     state = @cue_state(entry.cue) else fail :bad_entry(index, :no_such_cue)
     if state == :fired { fail :bad_entry(index, :already_fired) }
@@ -111,7 +111,7 @@ pub fn Panel.start_show(edit self, at: Duration) fails Refusal {
 // fired, in order. Send the firing current to just those, straight away.
 pub fn Panel.advance_show(edit self, at: Duration) -> List<CueId> fails Refusal {
   claim terminates
-  claim if (old self).is_late(at) { fails :out_of_order } else { succeeds }
+  claim if (old self).is_backdated(at) { fails :out_of_order } else { succeeds }
   claim if fails { @rails == old @rails and @show == old @show }
   claim @latest_time == (old self).time_after(at)
 
@@ -209,7 +209,7 @@ pub fn Panel.report_music_position(edit self, position: Duration, at: Duration) 
   spec clock = (old self).show_clock_at(at)
 
   claim succeeds
-    == (not (old self).is_late(at)
+    == (not (old self).is_backdated(at)
       and ((old self).show_state() is :no_script | :ready | :over
         or (position >= 0s
           and is_within_a_second(position, clock)
@@ -355,7 +355,7 @@ pub fn Panel.show_clock(self) -> Duration { @show.clock }
 // Lists the script's entries, in firing order.
 pub fn Panel.show_entries(self) -> List<ShowEntry> {
   claim is_same_script(result, @show.entries)
-  claim every index in 0..result.size { result[index].state == @reading(@show.entries[index]) }
+  claim every index in 0..result.size { result[index].state == @outcome_of(@show.entries[index]) }
   claim if result.is_empty() {
     @show_state() == :no_script
   } else {
@@ -429,7 +429,7 @@ pub spec fn Panel.differs_by_firing(self, before: Panel, fired: [CueId]) -> Bool
 }
 
 // What has become of one of the show's stored entries.
-pub spec fn Panel.reading(self, entry: ShowEntry) -> EntryState {
+pub spec fn Panel.outcome_of(self, entry: ShowEntry) -> EntryState {
   if @has_fired(entry.cue) and entry.state is not :fired_by_show(_) {
     :fired_by_hand
   } else {
@@ -440,7 +440,11 @@ pub spec fn Panel.reading(self, entry: ShowEntry) -> EntryState {
 spec fn Panel.is_at_first_waiting_entry(self) -> Bool {
   every index, entry in @show.entries {
     entry.state != :fired_by_hand
-      and (if index < @show.next { @reading(entry) != :waiting } else { entry.state == :waiting })
+      and (if index < @show.next {
+        @outcome_of(entry) != :waiting
+      } else {
+        entry.state == :waiting
+      })
       and (index != @show.next or not @has_fired(entry.cue))
   }
 }
@@ -461,7 +465,7 @@ pub spec fn is_same_script(entries: [ShowEntry], others: [ShowEntry]) -> Bool {
 }
 
 // Whether the first `count` entries that a script lists could be loaded.
-pub spec fn Panel.are_good(self, script: [ScriptEntry], count: Int) -> Bool {
+pub spec fn Panel.may_load_first(self, script: [ScriptEntry], count: Int) -> Bool {
   every index, entry in script {
     if index < count {
       @has_cue(entry.cue)
@@ -477,7 +481,7 @@ pub spec fn Panel.is_true_of_script(self, reason: ScriptRefusal, script: [Script
     :show_in_progress => @show_state() is :running | :held(_)
     :empty => script.size == 0
     :bad_entry(index, problem) => {
-      index < script.size and @are_good(script, index) and match problem {
+      index < script.size and @may_load_first(script, index) and match problem {
         :no_such_cue => not @has_cue(script[index].cue)
         :already_fired => @has_fired(script[index].cue)
         :listed_again => any earlier in 0..index { script[earlier].cue == script[index].cue }
@@ -488,7 +492,7 @@ pub spec fn Panel.is_true_of_script(self, reason: ScriptRefusal, script: [Script
 }
 
 pub spec fn Panel.is_blocked(self, entry: ShowEntry) -> Bool {
-  @reading(entry) == :waiting
+  @outcome_of(entry) == :waiting
     and not (@is_key_on
       and @rail_state(entry.cue.rail) == :armed
       and @cue_state(entry.cue) == :passed)
@@ -499,7 +503,7 @@ pub spec fn Panel.is_pressed(self, now: Duration) -> Bool {
 }
 
 pub spec fn Panel.may_run_show(self, now: Duration) -> Bool {
-  @is_key_on and @is_pressed(now) and not @is_late(now)
+  @is_key_on and @is_pressed(now) and not @is_backdated(now)
 }
 
 // The show's state and its clock once the panel's time has reached `now`, if nothing else happens.
@@ -522,7 +526,7 @@ pub spec fn Panel.show_state_if_held(self, cause: HoldCause, at: Duration) -> Sh
 // Whether the reason for refusing to start or resume is true.
 pub spec fn Panel.is_true_of_show(self, reason: Refusal, now: Duration) -> Bool {
   match reason {
-    :out_of_order => @is_late(now)
+    :out_of_order => @is_backdated(now)
     :key_off => not @is_key_on
     :no_recent_press => not @is_pressed(now)
     :no_script => @show_state() == :no_script
@@ -553,7 +557,7 @@ pub spec fn Panel.is_true_of_position(
   now: Duration,
 ) -> Bool {
   match reason {
-    :out_of_order => @is_late(now)
+    :out_of_order => @is_backdated(now)
     :negative_position => position < 0s
     :position_too_far => not is_within_a_second(position, @show_clock_at(now))
     :too_much_correction => @would_overcorrect(position, now)
@@ -574,7 +578,7 @@ pub spec fn Panel.was_just_fired_on_time(self, cue: CueId) -> Bool {
 pub spec fn Panel.has_stopped_entries(self, before: Panel, count: Int) -> Bool {
   @show.entries.size == before.show.entries.size and every index, entry in before.show.entries {
     @show.entries[index].state
-      == if index < count and before.reading(entry) == :waiting {
+      == if index < count and before.outcome_of(entry) == :waiting {
         :skipped(:stopped)
       } else {
         entry.state
@@ -596,7 +600,7 @@ pub spec fn Panel.has_advanced_entries(self, before: Panel, at: Duration, count:
 
 pub spec fn Panel.is_due(self, entry: ShowEntry, now: Duration) -> Bool {
   @show_state_at(now) == :running
-    and @reading(entry) == :waiting
+    and @outcome_of(entry) == :waiting
     and entry.show_time <= @show_clock_at(now)
 }
 

@@ -111,28 +111,31 @@ fn Model.is_pressed(self, ms: Int) -> Bool {
 }
 
 fn Model.allows(self, event: Event, ms: Int) -> Bool {
-  is_in_order = ms >= @latest_ms
+  is_in_time_order = ms >= @latest_ms
   match event {
     :key_out => true
-    :key_on | :press => is_in_order
+    :key_on | :press => is_in_time_order
     :arm(rail) => {
-      is_in_order
+      is_in_time_order
         and @last(:key_on) > @last(:key_out)
         and @last(:arm(rail)) <= @last(:disarm(rail))
         and not @is_spent(rail)
     }
     :disarm(rail) => @last(:arm(rail)) > @last(:disarm(rail))
-    :passed(rail, position) => is_in_order and @is_testable(rail, position)
+    :passed(rail, position) => is_in_time_order and @is_testable(rail, position)
     :failed(rail, position) => @is_testable(rail, position)
     :fire(rail, position) => {
-      is_in_order
+      is_in_time_order
         and @is_pressed(ms)
         and @is_testable(rail, position)
         and @last(:passed(rail, position)) > @last(:arm(rail))
     }
     :fire_anyway(rail, position) => {
       last_test = max(@last(:passed(rail, position)), @last(:failed(rail, position)))
-      is_in_order and @is_pressed(ms) and @is_live(rail, position) and last_test > @last(:arm(rail))
+      is_in_time_order
+        and @is_pressed(ms)
+        and @is_live(rail, position)
+        and last_test > @last(:arm(rail))
     }
   }
 }
@@ -288,8 +291,8 @@ fn take_step(
 ) {
   at = ms * 1ms
   if step is not :load(_) { model.pass_time(ms) }
-  is_in_order = ms >= model.latest_ms
-  may_run = is_in_order and model.is_key_on() and model.is_pressed(ms)
+  is_in_time_order = ms >= model.latest_ms
+  may_run = is_in_time_order and model.is_key_on() and model.is_pressed(ms)
   match step {
     :by_hand(event) => {
       is_allowed = model.allows(event, ms)
@@ -318,7 +321,7 @@ fn take_step(
     }
     :advance => {
       fired: List<CueId>? = panel.advance_show(at) catch _ { none }
-      expect fired == if is_in_order { some(model.advance(ms)) } else { none }
+      expect fired == if is_in_time_order { some(model.advance(ms)) } else { none }
     }
     :music(drift) => {
       position_ms = model.clock_ms + drift.ms
@@ -350,7 +353,7 @@ fn compare(steps: [(Pause, Step)]) {
 
     expect panel.fireable_cues(ms * 1ms)
       == all_cues.filter(cue => model.allows(:fire(cue.rail, cue.position), ms))
-    expect panel.testable_cues().map(allowed => allowed.cue)
+    expect panel.testable_cues().map(cue_test => cue_test.cue)
       == all_cues.filter(cue => model.is_testable(cue.rail, cue.position))
     expect all_cues.filter(cue => panel.was_fired_despite_failed_test(cue))
       == all_cues.filter(cue => model.had_failed_when_fired(cue.rail, cue.position))

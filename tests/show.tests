@@ -31,8 +31,8 @@ fn with_script<E: Shown>(
     panel.load_script(usual_script)
     panel.turn_key_on(0s)
     for rail in 0..armed_rails { held.push(panel.arm(rail, 0s)) }
-    for allowed in panel.testable_cues() {
-      panel.record_test(allowed.cue, if allowed.cue == failed { :failed } else { :passed }, 0s)
+    for cue_test in panel.testable_cues() {
+      panel.record_test(cue_test.cue, if cue_test.cue == failed { :failed } else { :passed }, 0s)
     }
 
     steps(edit panel, edit held)
@@ -150,7 +150,9 @@ fn with_show<E: Shown>(steps: fn(edit Panel) fails E) {
   })
 }
 
-fn reading(panel: Panel) -> (ShowState, Int) { (panel.show_state(), panel.show_clock().ms()) }
+fn state_and_clock(panel: Panel) -> (ShowState, Int) {
+  (panel.show_state(), panel.show_clock().ms())
+}
 
 test "starting needs a script, the key and a recent press, but no armed rail" {
   var bare = Panel.new(1, [])
@@ -166,10 +168,10 @@ test "starting needs a script, the key and a recent press, but no armed rail" {
     expect panel.start_show(12s) fails :key_off
     panel.turn_key_on(12s)
     expect panel.resume_show(12s) fails :not_held
-    expect reading(panel) == (:ready, 0)
+    expect state_and_clock(panel) == (:ready, 0)
 
     panel.start_show(13_999ms)
-    expect reading(panel) == (:running, 0)
+    expect state_and_clock(panel) == (:running, 0)
   })
 }
 
@@ -179,7 +181,7 @@ test "a show that's running or held can't be started or replaced" {
     if is_held { panel.hold_show(10_100ms) }
     expect panel.start_show(10_100ms) fails :already_started
     expect panel.load_script(each(usual_script, script([(c, 0)]), [])) fails :show_in_progress
-    expect reading(panel) == (if is_held { :held(:operator) } else { :running }, 100)
+    expect state_and_clock(panel) == (if is_held { :held(:operator) } else { :running }, 100)
     expect cues_of(panel) == [a, d, b, c, e]
   })
 }
@@ -194,16 +196,16 @@ test "the show holds at the instant that the last press is 2000 ms old" {
   )
   with_show((edit panel) => {
     panel.press_dead_man(second_press)
-    expect reading(panel) == expected
+    expect state_and_clock(panel) == expected
   })
 }
 
 test "a refused report moves the show's clock too" {
   with_show((edit panel) => {
     expect panel.resume_show(10_700ms) fails :not_held
-    expect reading(panel) == (:running, 700)
+    expect state_and_clock(panel) == (:running, 700)
     expect panel.resume_show(13s) fails :no_recent_press
-    expect reading(panel) == (:held(:dead_man), 2000)
+    expect state_and_clock(panel) == (:held(:dead_man), 2000)
   })
 }
 
@@ -211,13 +213,13 @@ test "a held show reads as held by what came first" {
   with_show((edit panel) => {
     panel.hold_show(10_500ms)
     panel.remove_key(20s)
-    expect reading(panel) == (:held(:operator), 500)
+    expect state_and_clock(panel) == (:held(:operator), 500)
   })
 
   with_show((edit panel) => {
     panel.remove_key(12s)
     panel.hold_show(12s)
-    expect reading(panel) == (:held(:dead_man), 2000)
+    expect state_and_clock(panel) == (:held(:dead_man), 2000)
   })
 }
 
@@ -227,7 +229,7 @@ test "a key that's removed with an earlier time holds the show at the panel's la
     panel.remove_key(10_200ms)
     panel.turn_key_on(11_500ms)
     expect panel.resume_show(11_400ms) fails :out_of_order
-    expect reading(panel) == (:held(:key), 1000)
+    expect state_and_clock(panel) == (:held(:key), 1000)
   })
 }
 
@@ -241,11 +243,11 @@ test "a show fires each cue from its time until 250 ms after, and skips it after
     expect advance(edit panel, 13_250) == [c]
     expect state_of(panel, c) == :fired_by_show(3250ms)
     expect advance(edit panel, 15_251).is_empty()
-    expect state_of(panel, e) == :skipped(:late) and reading(panel) == (:over, 5251)
+    expect state_of(panel, e) == :skipped(:late) and state_and_clock(panel) == (:over, 5251)
     expect panel.rail_state(0) == :fired and panel.rail_state(1) == :armed
 
     panel.fire(e, 15_300ms)
-    expect state_of(panel, e) == :fired_by_hand and reading(panel) == (:over, 5251)
+    expect state_of(panel, e) == :fired_by_hand and state_and_clock(panel) == (:over, 5251)
     expect panel.start_show(15_300ms) fails :show_over
   })
 }
@@ -254,7 +256,7 @@ test "a press after a long gap fires nothing, and the show goes on from where it
   with_show((edit panel) => {
     expect panel.advance_show(11s) == [d, b]
     panel.press_dead_man(30s)
-    expect reading(panel) == (:held(:dead_man), 2000)
+    expect state_and_clock(panel) == (:held(:dead_man), 2000)
     expect advance(edit panel, 31_000).is_empty()
     panel.resume_show(31s)
     expect advance(edit panel, 31_999).is_empty()
@@ -265,7 +267,7 @@ test "a press after a long gap fires nothing, and the show goes on from where it
 test "an advance that finds the press too old leaves even late entries waiting" {
   with_show((edit panel) => {
     expect panel.advance_show(12s).is_empty()
-    expect reading(panel) == (:held(:dead_man), 2000) and state_of(panel, d) == :waiting
+    expect state_and_clock(panel) == (:held(:dead_man), 2000) and state_of(panel, d) == :waiting
 
     panel.press_dead_man(13s)
     panel.resume_show(13s)
@@ -304,7 +306,7 @@ test "removing the key holds the show, and putting it back doesn't resume it" {
   with_script((edit panel, edit held) => {
     start(edit panel)
     panel.remove_key(press_until(edit panel, 10_500))
-    expect reading(panel) == (:held(:key), 500)
+    expect state_and_clock(panel) == (:held(:key), 500)
     expect panel.resume_show(press_until(edit panel, 11_000)) fails :key_off
 
     panel.turn_key_on(press_until(edit panel, 20_000))
@@ -314,7 +316,7 @@ test "removing the key holds the show, and putting it back doesn't resume it" {
     }
 
     for cue in [b, c] { panel.record_test(cue, :passed, 20s) }
-    expect reading(panel) == (:held(:key), 500)
+    expect state_and_clock(panel) == (:held(:key), 500)
     panel.resume_show(press_until(edit panel, 21_000))
     expect advance(edit panel, 21_500) == [b]
     expect state_of(panel, d) == :skipped(:refused(:untested))
@@ -344,7 +346,7 @@ test "a show is over once its last waiting cue is fired by hand" {
     panel.record_test(b, :failed, 10_100ms)
     panel.fire_despite_failed_test(b, 10_100ms)
     expect advance(edit panel, 11_000).is_empty()
-    expect reading(panel) == (:over, 100)
+    expect state_and_clock(panel) == (:over, 100)
   })
 }
 
@@ -352,7 +354,7 @@ test "a script whose cues are all fired by hand is over before it starts" {
   with_script((edit panel, edit _held) => {
     panel.press_dead_man(1s)
     for cue in [a, b, c, d, e] { panel.fire(cue, 1s) }
-    expect reading(panel) == (:over, 0)
+    expect state_and_clock(panel) == (:over, 0)
     expect panel.start_show(1s) fails :show_over
   })
 }
@@ -364,7 +366,7 @@ test "an advance with no running show only moves the time" {
 
   with_script((edit panel, edit _held) => {
     expect advance(edit panel, 10_100).is_empty()
-    expect reading(panel) == (:ready, 0) and panel.latest_time == 10_100ms
+    expect state_and_clock(panel) == (:ready, 0) and panel.latest_time == 10_100ms
   })
 }
 
@@ -374,7 +376,7 @@ test "a show is held with an earlier time, resumed, stopped and replaced" {
   with_show((edit panel) => {
     _ = press_until(edit panel, 11_000)
     panel.hold_show(10_200ms)
-    expect reading(panel) == (:held(:operator), 1000)
+    expect state_and_clock(panel) == (:held(:operator), 1000)
     expect advance(edit panel, 12_000).is_empty()
     panel.resume_show(press_until(edit panel, 20_000))
     expect advance(edit panel, 20_100) == [d, b]
@@ -382,14 +384,14 @@ test "a show is held with an earlier time, resumed, stopped and replaced" {
 
     panel.stop_show(20_200ms)
     expect [c, e].all(cue => state_of(panel, cue) == :skipped(:stopped))
-    expect reading(panel) == (:over, 1200)
+    expect state_and_clock(panel) == (:over, 1200)
     expect panel.rail_state(0) == :armed and panel.rail_state(1) == :armed
     expect panel.start_show(20_200ms) fails :show_over
     expect panel.resume_show(20_200ms) fails :not_held
 
     expect panel.load_script(script([(a, 0)])) fails :bad_entry(0, :already_fired)
     panel.load_script(script([(c, 0)]))
-    expect reading(panel) == (:ready, 0) and cues_of(panel) == [c]
+    expect state_and_clock(panel) == (:ready, 0) and cues_of(panel) == [c]
     expect state_of(panel, c) == :waiting
   })
 }
@@ -400,7 +402,7 @@ test "stopping with an earlier time skips just the waiting entries, running or h
     panel.fire(c, press_until(edit panel, 11_500))
     if is_held { panel.hold_show(11_500ms) }
     panel.stop_show(10_200ms)
-    expect reading(panel) == (:over, 1500) and panel.latest_time == 11_500ms
+    expect state_and_clock(panel) == (:over, 1500) and panel.latest_time == 11_500ms
 
     panel.fire(b, 11_600ms)
     expect panel.show_entries().map(entry => entry.state) == [
@@ -423,7 +425,7 @@ test "with no show to act on, holding and stopping only move the time" {
   with_script((edit panel, edit _held) => {
     panel.hold_show(1s)
     panel.stop_show(2s)
-    expect reading(panel) == (:ready, 0) and panel.latest_time == 2s
+    expect state_and_clock(panel) == (:ready, 0) and panel.latest_time == 2s
     start(edit panel)
   })
 }
@@ -467,7 +469,7 @@ fn music(edit panel: Panel, position_ms: Int, at_ms: Int) {
 test "a position sets the clock forward, and cues fire by the corrected clock" {
   with_show((edit panel) => {
     music(edit panel, 900, 10_600)
-    expect reading(panel) == (:running, 900)
+    expect state_and_clock(panel) == (:running, 900)
     expect advance(edit panel, 10_699).is_empty()
     expect advance(edit panel, 10_700) == [d, b]
     expect [d, b].all(cue => state_of(panel, cue) == :fired_by_show(1000ms))
@@ -478,7 +480,7 @@ test "a position sets the clock back, and cues that it goes back past don't fire
   with_show((edit panel) => {
     expect advance(edit panel, 11_000) == [d, b]
     music(edit panel, 700, 11_200)
-    expect reading(panel) == (:running, 700)
+    expect state_and_clock(panel) == (:running, 700)
     expect [d, b].all(cue => state_of(panel, cue) == :fired_by_show(1000ms))
     expect advance(edit panel, 11_500).is_empty()
     expect advance(edit panel, 13_499).is_empty()
@@ -503,7 +505,7 @@ test "cues that a position makes late are skipped, and stay so if the clock goes
 
     music(edit panel, 900, 10_500)
     expect advance(edit panel, 10_600).is_empty()
-    expect reading(panel) == (:running, 1000)
+    expect state_and_clock(panel) == (:running, 1000)
     expect [d, b].all(cue => state_of(panel, cue) == :skipped(:late))
   })
 }
@@ -521,44 +523,44 @@ test "a position over 1000 ms from the clock is refused" {
   with_show((edit panel) => {
     for ms in [3401, 1399, Int.max_value()] {
       expect music(edit panel, ms, 12_400) fails :position_too_far
-      expect reading(panel) == (:running, 2400)
+      expect state_and_clock(panel) == (:running, 2400)
     }
 
     expect panel.report_music_position(3_400_001us, 12_400ms) fails :position_too_far
     music(edit panel, nearest, 12_400)
-    expect reading(panel) == (:running, nearest)
+    expect state_and_clock(panel) == (:running, nearest)
   })
 }
 
 test "a position that's negative or out of order is refused" {
   with_show((edit panel) => {
     expect music(edit panel, each(-1, -5000, Int.min_value()), 10_200) fails :negative_position
-    expect reading(panel) == (:running, 200)
+    expect state_and_clock(panel) == (:running, 200)
 
     _ = press_until(edit panel, 11_000)
     expect music(edit panel, each(900, -1, 60_000), 10_900) fails :out_of_order
-    expect reading(panel) == (:running, 1000)
+    expect state_and_clock(panel) == (:running, 1000)
 
     music(edit panel, 0, 11_000)
-    expect reading(panel) == (:running, 0)
+    expect state_and_clock(panel) == (:running, 0)
   })
 }
 
 test "with no script, before the start or after the end, a position only moves the time" {
   var bare = Panel.new(1, [])
   bare.report_music_position(-1s, 2s)
-  expect reading(bare) == (:no_script, 0)
+  expect state_and_clock(bare) == (:no_script, 0)
   expect bare.report_music_position(0s, 1s) fails :out_of_order
 
   with_script((edit panel, edit _held) => {
     music(edit panel, each(60_000, 500, -1), 9000)
-    expect reading(panel) == (:ready, 0)
+    expect state_and_clock(panel) == (:ready, 0)
     expect panel.press_dead_man(8999ms) fails :out_of_order
 
     start(edit panel)
     panel.stop_show(10_300ms)
     music(edit panel, each(800, 60_000, -1), 10_400)
-    expect reading(panel) == (:over, 300) and panel.latest_time == 10_400ms
+    expect state_and_clock(panel) == (:over, 300) and panel.latest_time == 10_400ms
   })
 }
 
@@ -566,7 +568,7 @@ test "a position doesn't count as a press" {
   with_show((edit panel) => {
     panel.report_music_position(1400ms, 11_900ms)
     expect panel.fire(c, 12s) fails :no_recent_press
-    expect reading(panel) == (:held(:dead_man), 1500)
+    expect state_and_clock(panel) == (:held(:dead_man), 1500)
   })
 }
 
@@ -574,12 +576,12 @@ test "a held show's clock stays still whatever the position, and follows again o
   with_show((edit panel) => {
     panel.hold_show(10_500ms)
     music(edit panel, each(0, 500, 1500), 10_600)
-    expect reading(panel) == (:held(:operator), 500) and panel.latest_time == 10_600ms
+    expect state_and_clock(panel) == (:held(:operator), 500) and panel.latest_time == 10_600ms
     expect music(edit panel, 1501, 11_500) fails :position_too_far
     expect music(edit panel, -1, 11_500) fails :negative_position
 
     panel.resume_show(press_until(edit panel, 20_000))
-    expect reading(panel) == (:running, 500)
+    expect state_and_clock(panel) == (:running, 500)
     music(edit panel, 1000, 20_000)
     expect advance(edit panel, 20_000) == [d, b]
   })
@@ -588,7 +590,7 @@ test "a held show's clock stays still whatever the position, and follows again o
 test "a position that comes as the press gets too old finds the show held" {
   with_show((edit panel) => {
     panel.report_music_position(1900ms, each(12s, 30s))
-    expect reading(panel) == (:held(:dead_man), 2000)
+    expect state_and_clock(panel) == (:held(:dead_man), 2000)
   })
 }
 
@@ -623,7 +625,7 @@ test "a position that takes the total past 1000 ms is refused, and the show runs
     expect music(edit panel, 2000, 10_000) fails :too_much_correction
     expect panel.report_music_position(1_000_001us, 10s) fails :too_much_correction
     for ms in [3000, 4000, 5000] { expect music(edit panel, ms, 10_000) fails :position_too_far }
-    expect reading(panel) == (:running, 1000)
+    expect state_and_clock(panel) == (:running, 1000)
     expect advance(edit panel, 11_999).is_empty()
     expect advance(edit panel, 12_000) == [c]
   })
@@ -633,13 +635,13 @@ test "corrections forward and back cancel out, and a refused one isn't counted" 
   with_show((edit panel) => {
     music(edit panel, 1200, 10_600)
     expect music(edit panel, 2001, 11_000) fails :too_much_correction
-    expect reading(panel) == (:running, 1600)
+    expect state_and_clock(panel) == (:running, 1600)
     music(edit panel, 2000, 11_000)
     expect music(edit panel, 999, 11_000) fails :position_too_far
     music(edit panel, 1000, 11_000)
     music(edit panel, 0, 11_000)
     expect music(edit panel, -1, 11_000) fails :negative_position
-    expect reading(panel) == (:running, 0)
+    expect state_and_clock(panel) == (:running, 0)
   })
 }
 
@@ -649,7 +651,7 @@ test "a stuck player is followed until it has cost the show 1000 ms" {
     expect advance(edit panel, 11_999).is_empty()
     expect advance(edit panel, 12_000) == [d, b]
     expect music(edit panel, 900, 12_100) fails :too_much_correction
-    expect reading(panel) == (:running, 1100) and panel.latest_time == 12_100ms
+    expect state_and_clock(panel) == (:running, 1100) and panel.latest_time == 12_100ms
   })
 }
 
@@ -661,7 +663,7 @@ test "the total starts again at a resume but not a refused one, and a held show 
 
     panel.hold_show(10_250ms)
     music(edit panel, 1900, 10_500)
-    expect reading(panel) == (:held(:operator), 950)
+    expect state_and_clock(panel) == (:held(:operator), 950)
 
     panel.resume_show(press_until(edit panel, 11_000))
     music(edit panel, 1950, 11_000)
@@ -679,7 +681,7 @@ test "the total is kept through a refused start, and starts again with the next 
     panel.load_script(script([(c, 3000)]))
     panel.start_show(10s)
     music(edit panel, 1000, 10_000)
-    expect reading(panel) == (:running, 1000)
+    expect state_and_clock(panel) == (:running, 1000)
   })
 }
 
