@@ -547,21 +547,12 @@ fn Cue.fire_refusal(self) -> Refusal? {
 pub fn Panel.fire(edit self, cue: CueId, at: Duration) fails Refusal {
   claim succeeds == (old self).may_fire(cue, at)
   claim if fails reason { (old self).fire_refusal(cue, at) == reason }
-  claim if succeeds { @has_fired(cue) } else { @rails == old @rails }
-  claim if succeeds { @rail_state(cue.rail) is some(:armed | :fired) }
-  claim every other: Int {
-    other == cue.rail or @rail_state(other) == (old self).rail_state(other)
-  }
-
+  claim if succeeds { @differs_by_firing(old self, [cue]) } else { @rails == old @rails }
   claim @latest_time == (old self).time_after(at)
-  claim every other: CueId {
-    other == cue or @cue_state(other) == (old self).cue_state(other)
-  }
 
   @advance_time(at)
   if @fire_refusal(cue, at) is some(reason) { fail reason }
-  @rails[cue.rail].mark_fired(cue.position)
-  @show.move_to_waiting(@rails)
+  @mark_fired(cue)
 }
 
 // Does what `fire` does, and also accepts a cue whose continuity test failed, since a marginal
@@ -574,19 +565,18 @@ pub restricted fn Panel.fire_despite_failed_test(edit self, cue: CueId, at: Dura
     == ((old self).interlocks_are_closed(cue.rail, at)
       and (old self).cue_state(cue) is some(:passed | :failed))
   claim if fails reason { (old self).fire_refusal(cue, at) == reason }
-  claim if succeeds { @has_fired(cue) } else { @rails == old @rails }
-  claim if succeeds { @rail_state(cue.rail) is some(:armed | :fired) }
-  claim every other: Int {
-    other == cue.rail or @rail_state(other) == (old self).rail_state(other)
-  }
-
+  claim if succeeds { @differs_by_firing(old self, [cue]) } else { @rails == old @rails }
   claim @latest_time == (old self).time_after(at)
-  claim every other: CueId {
-    other == cue or @cue_state(other) == (old self).cue_state(other)
-  }
 
   @advance_time(at)
   if @fire_refusal(cue, at) is some(reason) and reason != :continuity_failed { fail reason }
+  @mark_fired(cue)
+}
+
+// Every cue fires through here, by hand or by the show, so the show never waits for a fired one.
+fn Panel.mark_fired(edit self, cue: CueId) {
+  proved require @has_cue(cue)
+
   @rails[cue.rail].mark_fired(cue.position)
   @show.move_to_waiting(@rails)
 }

@@ -179,26 +179,27 @@ pub fn Panel.advance_show(edit self, at: Duration) -> List<CueId> fails Refusal 
 fn Panel.fire_or_skip_next(edit self, now: Duration) -> Bool {
   proved require @show.due_entry() is not none, @latest_time == now
 
-  spec index = old @show.next
-  spec due = (old @show).entries[index]
+  spec due_index = old @show.next
+  spec due = (old @show).entries[due_index]
 
   claim @show.has_settled_next(old @show)
-  claim (old self).is_right_outcome(@show.entries[index].state, due, now)
-  claim result == (@show.entries[index].state is :fired_by_show(_))
+  claim (old self).is_right_outcome(@show.entries[due_index].state, due, now)
+  claim result == (@show.entries[due_index].state is :fired_by_show(_))
   claim @differs_by_firing(old self, if result { [due.cue] } else { [] })
   claim every rail: Int { @is_switch_on(rail) == (old self).is_switch_on(rail) }
   claim every cue: CueId { @igniter_class(cue) == (old self).igniter_class(cue) }
 
-  entry = @show.entries[@show.next]
+  index = @show.next
+  entry = @show.entries[index]
   if @show.clock - entry.show_time > max_lateness {
-    @show.settle_next(:skipped(:late), @rails)
+    @show.skip_next(:late, @rails)
     false
   } else if @fire_refusal(entry.cue, now) is some(reason) {
-    @show.settle_next(:skipped(:refused(reason)), @rails)
+    @show.skip_next(:refused(reason), @rails)
     false
   } else {
-    @rails[entry.cue.rail].mark_fired(entry.cue.position)
-    @show.settle_next(:fired_by_show(@show.clock), @rails)
+    @mark_fired(entry.cue)
+    @show.entries[index].state = :fired_by_show(@show.clock)
     true
   }
 }
@@ -283,7 +284,7 @@ pub fn Panel.stop_show(edit self, at: Duration) {
 
     invariant @has_stopped_entries(old self, @show.next)
 
-    @show.settle_next(:skipped(:stopped), @rails)
+    @show.skip_next(:stopped, @rails)
   }
 }
 
@@ -322,16 +323,16 @@ fn Show.due_entry(self) -> ShowEntry? {
   if entry.show_time <= @clock { entry } else { none }
 }
 
-fn Show.settle_next(edit self, state: EntryState, rails: [Rail]) {
+fn Show.skip_next(edit self, reason: SkipReason, rails: [Rail]) {
   require @next < @entries.size
   proved require @state != :no_script
 
-  @entries[@next].state = state
+  @entries[@next].state = :skipped(reason)
   @next += 1
   @move_to_waiting(rails)
 }
 
-// Passes over entries that were fired by hand, and ends the show if none is left waiting.
+// Passes over entries whose cues have fired, and ends the show if none is left waiting.
 fn Show.move_to_waiting(edit self, rails: [Rail]) {
   proved require @next <= @entries.size, (@state == :no_script) == @entries.is_empty()
   claim @entries == old @entries and @clock == old @clock and old @next <= @next <= @entries.size
@@ -424,7 +425,9 @@ pub spec fn Panel.differs_by_firing(self, before: Panel, fired: [CueId]) -> Bool
   })
     and every rail: Int {
       @rail_state(rail) == before.rail_state(rail)
-        or (before.rail_state(rail) == :armed and @rail_state(rail) == :fired)
+        or (fired.any(cue => cue.rail == rail)
+          and before.rail_state(rail) == :armed
+          and @rail_state(rail) == :fired)
     }
 }
 
