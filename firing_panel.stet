@@ -456,13 +456,8 @@ pub fn Panel.test_current(self, cue: CueId) -> Microamps fails Refusal {
     @igniter_class(cue) is some(class) and 0 < Int(result) < Int(class.no_fire_current)
   }
 
-  found = @live_cue(cue)
-  match found.state {
-    :untested | :passed => found.igniter.test_current()
-    // A marginal connection would pass sooner or later, so a failure stands until the next arming.
-    :failed => fail :continuity_failed
-    :fired => fail :already_fired
-  }
+  if @test_refusal(cue) is some(reason) { fail reason }
+  @rails[cue.rail].cues[cue.position].igniter.test_current()
 }
 
 // Reports the result of a cue's continuity test. While the rail is armed, a failure counts whatever
@@ -483,10 +478,22 @@ pub fn Panel.record_test(edit self, cue: CueId, outcome: Continuity, at: Duratio
 
   @advance_time(at)
   if outcome == :passed and @is_out_of_order(at) { fail :out_of_order }
-  _ = @test_current(cue)
+  if @test_refusal(cue) is some(reason) { fail reason }
   @rails[cue.rail].cues[cue.position].state = match outcome {
     :passed => :passed
     :failed => :failed
+  }
+}
+
+// Returns why a cue may not be tested, or none if it may. A result is only taken for a test that
+// was allowed, so this decides both the current and the report.
+fn Panel.test_refusal(self, cue: CueId) -> Refusal? {
+  found = @live_cue(cue) catch reason { return reason }
+  match found.state {
+    :untested | :passed => none
+    // A marginal connection would pass sooner or later, so a failure stands until the next arming.
+    :failed => :continuity_failed
+    :fired => :already_fired
   }
 }
 
@@ -528,14 +535,16 @@ pub fn Panel.fire_refusal(self, cue: CueId, now: Duration) -> Refusal? {
   claim (result == :continuity_failed)
     == (@interlocks_are_closed(cue.rail, now) and @cue_state(cue) == :failed)
 
-  if @is_out_of_order(now) { return :out_of_order }
-  found = @live_cue(cue) catch reason { return reason }
-  if not @has_recent_press(now) { return :no_recent_press }
-  found.fire_refusal()
+  @obstacle(cue, now)
 }
 
-fn Cue.fire_refusal(self) -> Refusal? {
-  match @state {
+// Returns the first thing in the way of firing a cue. If it's given no time, it leaves out the
+// order of reports and the dead-man switch.
+fn Panel.obstacle(self, cue: CueId, time: Duration?) -> Refusal? {
+  if time is some(now) and @is_out_of_order(now) { return :out_of_order }
+  found = @live_cue(cue) catch reason { return reason }
+  if time is some(now) and not @has_recent_press(now) { return :no_recent_press }
+  match found.state {
     :untested => :untested
     :passed => none
     :failed => :continuity_failed
@@ -574,7 +583,7 @@ pub restricted fn Panel.fire_despite_failed_test(edit self, cue: CueId, at: Dura
 }
 
 // Every cue fires through here, by hand or by the show, so the show never waits for a fired one.
-fn Panel.mark_fired(edit self, cue: CueId) {
+inline fn Panel.mark_fired(edit self, cue: CueId) {
   proved require @has_cue(cue)
 
   @rails[cue.rail].mark_fired(cue.position)

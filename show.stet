@@ -390,14 +390,9 @@ pub fn Panel.check_script(self) -> List<BlockedEntry> {
 
   @show_entries().filter_map(entry => {
     if entry.state != :waiting { return none }
-    BlockedEntry { cue: entry.cue, show_time: entry.show_time, reason: try @obstacle(entry.cue) }
+    reason = try @obstacle(entry.cue, time: none)
+    BlockedEntry { cue: entry.cue, show_time: entry.show_time, reason }
   })
-}
-
-// Why `fire` would refuse a cue, even with a fresh press.
-fn Panel.obstacle(self, cue: CueId) -> Refusal? {
-  found = @live_cue(cue) catch reason { return reason }
-  found.fire_refusal()
 }
 
 // The claims above are written in terms of these definitions, which are never compiled.
