@@ -584,7 +584,8 @@ pub restricted fn Panel.fire_despite_failed_test(edit self, cue: CueId, at: Dura
 
 // Every cue fires through here, by hand or by the show, so the show never waits for a fired one.
 inline fn Panel.mark_fired(edit self, cue: CueId) {
-  proved require @has_cue(cue)
+  // A `proved require` would hide this body from a caller's proof that `disarm` can't panic.
+  require @find_cue(cue) is not none
 
   @rails[cue.rail].mark_fired(cue.position)
   @show.move_to_waiting(@rails)
