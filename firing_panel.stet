@@ -11,7 +11,7 @@ must not panic
 import ./igniter
 import ./refusal
 
-part show
+part show/show, show/loading, show/running, show/advancing, show/music, show/entries
 
 pub type Microamps = igniter.Microamps
 pub type IgniterClass = igniter.IgniterClass
@@ -632,6 +632,10 @@ pub spec fn Panel.may_arm(self, rail: Int, now: Duration) -> Bool {
 
 pub spec fn Panel.has_fired(self, cue: CueId) -> Bool { @cue_state(cue) == :fired }
 
+pub spec fn Panel.is_pressed(self, now: Duration) -> Bool {
+  @last_press is some(press) and now - press < 2000ms
+}
+
 // The key is on, the rail is armed, and the last dead-man press is under 2000 ms old.
 pub spec fn Panel.interlocks_are_closed(self, rail: Int, now: Duration) -> Bool {
   @is_key_on
@@ -644,6 +648,20 @@ pub spec fn Panel.interlocks_are_closed(self, rail: Int, now: Duration) -> Bool 
 
 pub spec fn Panel.may_fire(self, cue: CueId, now: Duration) -> Bool {
   @interlocks_are_closed(cue.rail, now) and @cue_state(cue) == :passed
+}
+
+// The given cues have fired, and every other is as it was. So is every rail, unless it was armed
+// and its last cue is among them.
+pub spec fn Panel.differs_by_firing(self, before: Panel, fired: [CueId]) -> Bool {
+  (every cue: CueId {
+    @cue_state(cue) == if fired.has(cue) { some(CueState.fired) } else { before.cue_state(cue) }
+  })
+    and every rail: Int {
+      @rail_state(rail) == before.rail_state(rail)
+        or (fired.any(cue => cue.rail == rail)
+          and before.rail_state(rail) == :armed
+          and @rail_state(rail) == :fired)
+    }
 }
 
 pub spec fn Panel.is_testable(self, cue: CueId) -> Bool {
