@@ -8,7 +8,7 @@ ban=$(sed -n 's/^ *\(nobody may use .*\)/  \1/p' "$readme")
 work=$(mktemp -d)
 trap 'rm -rf "$work"' EXIT
 mkdir "$work/package"
-cp -R ./*.stet show "$work/package"
+cp -R ./*.stet panel show "$work/package"
 
 # Takes the project's folder, its starter and the first line for its limits.
 new_project() {

@@ -6,8 +6,8 @@
 set -e
 
 expected='pub unique type Panel {
-pub unique type ArmedRail { pub readonly panel_id: Int, pub readonly rail: Size } must finish
 pub fn Panel.new(id: Int, rails: [List<IgniterClass>]) -> Panel
+pub unique type ArmedRail { pub readonly panel_id: Int, pub readonly rail: Size } must finish
 pub fn Panel.arm(edit self, rail: Int, at: Duration) -> ArmedRail fails Refusal
 pub fn Panel.disarm(edit self, take armed: ArmedRail, at: Duration)
 pub fn Panel.can_take_back(self, armed: ArmedRail) -> Bool'

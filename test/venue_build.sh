@@ -7,7 +7,7 @@ example_show=$PWD/demo/scripted_show.stet
 work=$(mktemp -d)
 trap 'rm -rf "$work"' EXIT
 mkdir "$work/package"
-cp -R ./*.stet show "$work/package"
+cp -R ./*.stet panel show "$work/package"
 stet new "$work/venue" tool empty > /dev/null
 cd "$work/venue"
 stet add ../package pyro/firing_panel > /dev/null
