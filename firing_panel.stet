@@ -36,19 +36,59 @@ pub unique type Panel {
   rails: List<Rail>,
   show: Show = Show {},
 }
-  // No rail is armed without the key.
+  // --- The four main rules ---
+  // 1. A cue's test current is below the no-fire current of its igniter class. `test_current` and
+  // `testable_cues` claim that, in panel/continuity.stet, and a cue keeps the class that it was
+  // given.
+  claim every pub method {
+    every cue: CueId { @igniter_class(cue) == (old self).igniter_class(cue) }
+  }
+
+  // 2. A cue fires only while the key is on, its rail is armed and the last dead-man press is under
+  // 2000 ms old.
+  claim every pub method {
+    every cue: CueId {
+      if @has_fired(cue) and not (old self).has_fired(cue) {
+        @latest_time is some(now) and (old self).interlocks_are_closed(cue.rail, now)
+      }
+    }
+  }
+
+  // 3. Removing the key disarms every rail at once, since no rail is ever armed without it.
   claim @is_key_on or every rail in @rails { rail.state != :armed }
 
-  // The key, the dead-man switch and the arming each change only by their own reports.
-  claim every pub method except [turn_key_on, remove_key] { @is_key_on == old @is_key_on }
+  // 4. Only the marked function fires a cue that hasn't passed its test.
+  claim every pub method except [fire_despite_failed_test] {
+    every cue: CueId {
+      if @has_fired(cue) { (old self).cue_state(cue) is some(:passed | :fired) }
+    }
+  }
+
+  // --- Time and the dead-man switch: panel/time.stet ---
+
+  // Time never goes back.
+  claim every pub method {
+    if old @latest_time is some(before) { @has_reached(before) }
+  }
+
+  // No other report counts as a press.
   claim every pub method except [press_dead_man] { @last_press == old @last_press }
+
+  // No press is in the future, where it would stay fresh for too long.
+  claim if @last_press is some(press) { @has_reached(press) }
+
+  // --- The key and arming: panel/arming.stet ---
+
+  // The key changes only by its own reports.
+  claim every pub method except [turn_key_on, remove_key] { @is_key_on == old @is_key_on }
+
+  // Only `arm` arms a rail. It stays armed until it's disarmed, the key is removed or it's fired.
   claim every pub method except [arm] {
     every rail: Int {
       if @rail_state(rail) == :armed { (old self).rail_state(rail) == :armed }
     }
   }
 
-  // Nothing else disarms a rail, or clears a test result.
   claim every pub method except [
     arm,
     disarm,
@@ -60,31 +100,16 @@ pub unique type Panel {
     every rail: Int { @rail_state(rail) == (old self).rail_state(rail) }
   }
 
-  claim every pub method except [arm, record_test, fire, fire_despite_failed_test, advance_show] {
-    every cue: CueId { @cue_state(cue) == (old self).cue_state(cue) }
-  }
-
   // Only `arm` turns a switch on, as it gives out an ArmedRail, and only `disarm` turns one off, as
   // it takes one back. So there's an ArmedRail for each switch that's on.
   claim every pub method except [arm, disarm] {
     every rail: Int { @is_switch_on(rail) == (old self).is_switch_on(rail) }
   }
 
+  // An ArmedRail names its panel by id, so that never changes.
   claim every pub method { @id == old @id }
 
-  // Time never goes back.
-  claim every pub method {
-    if old @latest_time is some(before) { @has_reached(before) }
-  }
-
-  // No press is in the future, where it would stay fresh for too long.
-  claim if @last_press is some(press) { @has_reached(press) }
-
-  // A rail is fired exactly when it has cues and they've all been fired.
-  claim every rail in @rails {
-    (rail.state == :fired)
-      == (rail.cues.size > 0 and every cue in rail.cues { cue.state == :fired })
-  }
+  // --- Continuity tests: panel/continuity.stet ---
 
   // A cue gets a test result only by being tested.
   claim every pub method except [record_test] {
@@ -93,16 +118,23 @@ pub unique type Panel {
     }
   }
 
-  // Nothing else fires a cue, or forgets that one was fired.
-  claim every pub method except [fire, fire_despite_failed_test, advance_show] {
-    every cue: CueId { @has_fired(cue) == (old self).has_fired(cue) }
+  // Only arming, testing and firing change or clear a test result.
+  claim every pub method except [arm, record_test, fire, fire_despite_failed_test, advance_show] {
+    every cue: CueId { @cue_state(cue) == (old self).cue_state(cue) }
   }
 
-  // Only the marked function fires a cue that hasn't passed its test.
-  claim every pub method except [fire_despite_failed_test] {
+  // A failed test stands until the rail is armed again.
+  claim every pub method except [arm, fire_despite_failed_test] {
     every cue: CueId {
-      if @has_fired(cue) { (old self).cue_state(cue) is some(:passed | :fired) }
+      if (old self).cue_state(cue) == :failed { @cue_state(cue) == :failed }
     }
+  }
+
+  // --- Firing: panel/firing.stet ---
+
+  // Only these calls fire a cue, and no other forgets that one was fired.
+  claim every pub method except [fire, fire_despite_failed_test, advance_show] {
+    every cue: CueId { @has_fired(cue) == (old self).has_fired(cue) }
   }
 
   // A cue reads as fired despite a failed test from the report that takes it from failed to fired,
@@ -115,27 +147,21 @@ pub unique type Panel {
     }
   }
 
-  // A failed test stands until the rail is armed again.
-  claim every pub method except [arm, fire_despite_failed_test] {
-    every cue: CueId {
-      if (old self).cue_state(cue) == :failed { @cue_state(cue) == :failed }
-    }
-  }
+  // --- A show's script and its entries: show/loading.stet and show/show.stet ---
 
-  // A cue keeps the igniter class that it was given.
-  claim every pub method {
-    every cue: CueId { @igniter_class(cue) == (old self).igniter_class(cue) }
-  }
+  // The script names only this panel's cues, and changes only by loading.
+  claim every entry in @show.entries { @has_cue(entry.cue) }
+  claim every pub method except [load_script] { is_same_script(@show.entries, old @show.entries) }
 
   // The show's place in its script is the first entry that's waiting, and it's over if there's
   // none.
   claim @show.is_in_step()
   claim @is_at_first_waiting_entry()
 
-  // The script is in order of show time, with no cue twice, and changes only by loading.
-  claim is_sound_script(@show.entries)
-  claim every entry in @show.entries { @has_cue(entry.cue) }
-  claim every pub method except [load_script] { is_same_script(@show.entries, old @show.entries) }
+  // Only advancing and stopping settle an entry.
+  claim every pub method except [load_script, advance_show, stop_show] {
+    @show.entries == old @show.entries
+  }
 
   // An entry reads as fired by the show only if its cue fired, and did so on time.
   claim every entry in @show.entries {
@@ -144,10 +170,7 @@ pub unique type Panel {
     }
   }
 
-  // Only advancing and stopping settle an entry.
-  claim every pub method except [load_script, advance_show, stop_show] {
-    @show.entries == old @show.entries
-  }
+  // --- Running and holding a show: show/running.stet ---
 
   // A show runs only with the key on and a recent press, and only the operator sets it running.
   claim if @show_state() == :running {
@@ -155,31 +178,6 @@ pub unique type Panel {
   }
   claim every pub method except [start_show, resume_show] {
     if @show_state() == :running { (old self).show_state() == :running }
-  }
-
-  // Its clock starts at zero, and follows the panel's time only while it runs. Only the music's
-  // position corrects it.
-  claim if @show_state() == :ready { @show_clock() == 0s }
-  claim every pub method except [load_script, report_music_position] {
-    if @latest_time is some(now) { @show_clock() == (old self).show_clock_at(now) }
-  }
-
-  // No report corrects the clock by more than 1000 ms, and it's never negative.
-  claim @show_clock() >= 0s
-  claim every pub method except [load_script] {
-    if @latest_time is some(now) {
-      is_within_a_second(@show_clock(), (old self).show_clock_at(now))
-    }
-  }
-
-  // The corrections since the last start or resume are all counted, and never add up to more than
-  // 1000 ms either way.
-  claim is_within_a_second(@total_correction(), 0s)
-  claim every pub method except [load_script, start_show, resume_show] {
-    if @latest_time is some(now) {
-      @total_correction()
-        == (old self).total_correction() + (@show_clock() - (old self).show_clock_at(now))
-    }
   }
 
   // Apart from the calls that act on it, a show changes only when the press gets too old, or when
@@ -202,6 +200,33 @@ pub unique type Panel {
   // A held show stays just as it is, unless it's resumed or stopped, or a cue is fired by hand.
   claim every pub method except [resume_show, stop_show, fire, fire_despite_failed_test] {
     if (old self).show_state() is :held(_) { @show == old @show }
+  }
+
+  // --- The show's clock and the music: show/running.stet and show/music.stet ---
+
+  // The clock starts at zero, and follows the panel's time only while the show runs. Only the
+  // music's position corrects it.
+  claim if @show_state() == :ready { @show_clock() == 0s }
+  claim every pub method except [load_script, report_music_position] {
+    if @latest_time is some(now) { @show_clock() == (old self).show_clock_at(now) }
+  }
+
+  // No report corrects the clock by more than 1000 ms, and it's never negative.
+  claim @show_clock() >= 0s
+  claim every pub method except [load_script] {
+    if @latest_time is some(now) {
+      is_within_a_second(@show_clock(), (old self).show_clock_at(now))
+    }
+  }
+
+  // The corrections since the last start or resume are all counted, and never add up to more than
+  // 1000 ms either way.
+  claim is_within_a_second(@total_correction(), 0s)
+  claim every pub method except [load_script, start_show, resume_show] {
+    if @latest_time is some(now) {
+      @total_correction()
+        == (old self).total_correction() + (@show_clock() - (old self).show_clock_at(now))
+    }
   }
 
 // Makes a panel with its key out. Each rail lists the igniter classes of its cues. Give each panel

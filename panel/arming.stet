@@ -112,6 +112,8 @@ pub fn Panel.can_take_back(self, armed: ArmedRail) -> Bool {
 }
 
 fn Rail.arm(edit self) {
+  require @state != :fired
+
   @is_switch_on = true
   @state = :armed
   for edit cue in @cues {

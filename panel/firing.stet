@@ -89,14 +89,9 @@ fn Rail.mark_fired(edit self, position: Size) {
 
 // Definitions for the claims
 
-// The key is on, the rail is armed, and the last dead-man press is under 2000 ms old.
+// The key is on, the rail is armed and the dead-man is pressed, at a time that's not out of order.
 pub spec fn Panel.interlocks_are_closed(self, rail: Int, now: Duration) -> Bool {
-  @is_key_on
-    and @rail_state(rail) == :armed
-    and @last_press is some(press)
-    and 0ms <= now - press < 2000ms
-    and @latest_time is some(latest)
-    and latest <= now
+  @is_key_on and @rail_state(rail) == :armed and @is_pressed(now) and not @is_backdated(now)
 }
 
 pub spec fn Panel.may_fire(self, cue: CueId, now: Duration) -> Bool {

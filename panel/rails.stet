@@ -17,6 +17,8 @@ type Cue {
 // The switch is on while the caller holds the rail's ArmedRail, which can outlast the arming.
 type Rail { cues: List<Cue>, state: RailState = :disarmed, is_switch_on: Bool = false }
   where state != :armed or is_switch_on
+  // A rail is fired exactly when it has cues and they've all been fired.
+  claim (@state == :fired) == (@cues.size > 0 and every cue in @cues { cue.state == :fired })
 
 pub fn Panel.rail_state(self, rail: Int) -> RailState? { @rails.get(rail)?.state }
 
@@ -74,8 +76,7 @@ pub spec fn Panel.is_true_of_cue(self, reason: Refusal, cue: CueId, time: Durati
     :already_fired => @has_fired(cue)
     :untested => @cue_state(cue) == :untested
     :continuity_failed => @cue_state(cue) == :failed
-    :no_recent_press =>
-      time is some(now) and not (@last_press is some(press) and now - press < 2000ms)
+    :no_recent_press => time is some(now) and not @is_pressed(now)
     :no_such_rail | :switch_already_on | :no_script | :already_started | :show_over | :not_held =>
       false
     :negative_position | :position_too_far | :too_much_correction => false

@@ -35,6 +35,7 @@ fn Panel.advance_time(edit self, at: Duration) {
 
 // Definitions for the claims
 
+// The last dead-man press is under 2000 ms old.
 pub spec fn Panel.is_pressed(self, now: Duration) -> Bool {
   @last_press is some(press) and now - press < 2000ms
 }

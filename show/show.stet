@@ -18,6 +18,8 @@ type Show {
   entries: List<ShowEntry> = [],
   next: Size = 0,  // The first entry that's waiting, so that an advance needn't search.
 }
+  // The script is in order of show time, with no cue twice.
+  claim is_sound_script(@entries)
 
 // The show's state as of the latest report.
 pub fn Panel.show_state(self) -> ShowState { @show.state }
