@@ -122,30 +122,30 @@ test "an entry whose cue is fired by hand reads so, and the check leaves it out"
 // The clock, holding and resuming
 
 // Presses the dead-man at each multiple of 500 that's still to come, from 10,000 up to the given
-// time. It returns that time, for a report.
-fn press_until(edit panel: Panel, ms: Int) -> Duration {
+// time.
+fn press_until(edit panel: Panel, ms: Int) {
   var press = max((panel.last_press else 0s) + 500ms, 10s)
   while press <= ms * 1ms {
     panel.press_dead_man(press)
     press += 500ms
   }
-
-  ms * 1ms
 }
 
-fn advance(edit panel: Panel, ms: Int) -> List<CueId> {
-  panel.advance_show(press_until(edit panel, ms))
+fn press_and_advance(edit panel: Panel, ms: Int) -> List<CueId> {
+  press_until(edit panel, ms)
+  panel.advance_show(ms * 1ms)
 }
 
 // Starts the usual script at 10,000, where it fires A.
-fn start(edit panel: Panel) {
-  panel.start_show(press_until(edit panel, 10_000))
+fn press_and_start(edit panel: Panel) {
+  press_until(edit panel, 10_000)
+  panel.start_show(10s)
   expect panel.advance_show(10s) == [a]
 }
 
 fn with_show<E: Shown>(steps: fn(edit Panel) fails E) {
   with_script((edit panel, edit _held) => {
-    start(edit panel)
+    press_and_start(edit panel)
     steps(edit panel)
   })
 }
@@ -237,12 +237,12 @@ test "a key that's removed with an earlier time holds the show at the panel's la
 
 test "a show fires each cue from its time until 250 ms after, and skips it after that" {
   with_show((edit panel) => {
-    expect advance(edit panel, 10_999).is_empty()
-    expect advance(edit panel, 11_000) == [d, b]
-    expect advance(edit panel, 11_000).is_empty()
-    expect advance(edit panel, 13_250) == [c]
+    expect press_and_advance(edit panel, 10_999).is_empty()
+    expect press_and_advance(edit panel, 11_000) == [d, b]
+    expect press_and_advance(edit panel, 11_000).is_empty()
+    expect press_and_advance(edit panel, 13_250) == [c]
     expect state_of(panel, c) == :fired_by_show(3250ms)
-    expect advance(edit panel, 15_251).is_empty()
+    expect press_and_advance(edit panel, 15_251).is_empty()
     expect state_of(panel, e) == :skipped(:late) and state_and_clock(panel) == (:over, 5251)
     expect panel.rail_state(0) == :fired and panel.rail_state(1) == :armed
 
@@ -257,10 +257,10 @@ test "a press after a long gap fires nothing, and the show goes on from where it
     expect panel.advance_show(11s) == [d, b]
     panel.press_dead_man(30s)
     expect state_and_clock(panel) == (:held(:dead_man), 2000)
-    expect advance(edit panel, 31_000).is_empty()
+    expect press_and_advance(edit panel, 31_000).is_empty()
     panel.resume_show(31s)
-    expect advance(edit panel, 31_999).is_empty()
-    expect advance(edit panel, 32_000) == [c]
+    expect press_and_advance(edit panel, 31_999).is_empty()
+    expect press_and_advance(edit panel, 32_000) == [c]
   })
 }
 
@@ -271,15 +271,15 @@ test "an advance that finds the press too old leaves even late entries waiting" 
 
     panel.press_dead_man(13s)
     panel.resume_show(13s)
-    expect advance(edit panel, 13_000).is_empty()
+    expect press_and_advance(edit panel, 13_000).is_empty()
     expect state_of(panel, d) == :skipped(:late) and state_of(panel, c) == :waiting
   })
 }
 
 test "a cue that fire would refuse is skipped with that reason, and never retried" {
   with_script(armed_rails: 1, failed: b, steps: (edit panel, edit held) => {
-    start(edit panel)
-    expect advance(edit panel, 11_000).is_empty()
+    press_and_start(edit panel)
+    expect press_and_advance(edit panel, 11_000).is_empty()
     expect state_of(panel, d) == :skipped(:refused(:not_armed))
     expect state_of(panel, b) == :skipped(:refused(:continuity_failed))
     expect panel.show_state() == :running and blocked(panel) == [(e, :not_armed)]
@@ -289,27 +289,30 @@ test "a cue that fire would refuse is skipped with that reason, and never retrie
 
     held.push(panel.arm(1, 11_100ms))
     panel.record_test(d, :passed, 11_100ms)
-    expect advance(edit panel, 11_100).is_empty()
-    expect advance(edit panel, 13_000) == [c]
+    expect press_and_advance(edit panel, 11_100).is_empty()
+    expect press_and_advance(edit panel, 13_000) == [c]
   })
 }
 
 test "a cue that's late and would be refused is skipped as late" {
   with_script(armed_rails: 1, steps: (edit panel, edit _held) => {
-    start(edit panel)
-    expect advance(edit panel, 11_251).is_empty()
+    press_and_start(edit panel)
+    expect press_and_advance(edit panel, 11_251).is_empty()
     expect state_of(panel, d) == :skipped(:late)
   })
 }
 
 test "removing the key holds the show, and putting it back doesn't resume it" {
   with_script((edit panel, edit held) => {
-    start(edit panel)
-    panel.remove_key(press_until(edit panel, 10_500))
+    press_and_start(edit panel)
+    press_until(edit panel, 10_500)
+    panel.remove_key(10_500ms)
     expect state_and_clock(panel) == (:held(:key), 500)
-    expect panel.resume_show(press_until(edit panel, 11_000)) fails :key_off
+    press_until(edit panel, 11_000)
+    expect panel.resume_show(11s) fails :key_off
 
-    panel.turn_key_on(press_until(edit panel, 20_000))
+    press_until(edit panel, 20_000)
+    panel.turn_key_on(20s)
     for rail in 0..2 {
       panel.disarm(held.remove(0), 20s)
       held.push(panel.arm(rail, 20s))
@@ -317,22 +320,24 @@ test "removing the key holds the show, and putting it back doesn't resume it" {
 
     for cue in [b, c] { panel.record_test(cue, :passed, 20s) }
     expect state_and_clock(panel) == (:held(:key), 500)
-    panel.resume_show(press_until(edit panel, 21_000))
-    expect advance(edit panel, 21_500) == [b]
+    press_until(edit panel, 21_000)
+    panel.resume_show(21s)
+    expect press_and_advance(edit panel, 21_500) == [b]
     expect state_of(panel, d) == :skipped(:refused(:untested))
   })
 }
 
 test "the show passes over a cue that was fired by hand" {
   with_show((edit panel) => {
-    panel.fire(c, press_until(edit panel, 10_500))
+    press_until(edit panel, 10_500)
+    panel.fire(c, 10_500ms)
     panel.press_dead_man(11s)
     expect panel.advance_show(10_900ms) fails :out_of_order
     expect state_of(panel, d) == :waiting and state_of(panel, b) == :waiting
-    expect advance(edit panel, 11_200) == [d, b]
-    expect advance(edit panel, 13_000).is_empty()
+    expect press_and_advance(edit panel, 11_200) == [d, b]
+    expect press_and_advance(edit panel, 13_000).is_empty()
     expect state_of(panel, c) == :fired_by_hand
-    expect advance(edit panel, 15_000) == [e]
+    expect press_and_advance(edit panel, 15_000) == [e]
     expect panel.show_state() == :over
   })
 }
@@ -345,7 +350,7 @@ test "a show is over once its last waiting cue is fired by hand" {
     expect panel.show_state() != :over
     panel.record_test(b, :failed, 10_100ms)
     panel.fire_despite_failed_test(b, 10_100ms)
-    expect advance(edit panel, 11_000).is_empty()
+    expect press_and_advance(edit panel, 11_000).is_empty()
     expect state_and_clock(panel) == (:over, 100)
   })
 }
@@ -365,7 +370,7 @@ test "an advance with no running show only moves the time" {
   expect bare.advance_show(1s) fails :out_of_order
 
   with_script((edit panel, edit _held) => {
-    expect advance(edit panel, 10_100).is_empty()
+    expect press_and_advance(edit panel, 10_100).is_empty()
     expect state_and_clock(panel) == (:ready, 0) and panel.latest_time == 10_100ms
   })
 }
@@ -374,12 +379,13 @@ test "an advance with no running show only moves the time" {
 
 test "a show is held with an earlier time, resumed, stopped and replaced" {
   with_show((edit panel) => {
-    _ = press_until(edit panel, 11_000)
+    press_until(edit panel, 11_000)
     panel.hold_show(10_200ms)
     expect state_and_clock(panel) == (:held(:operator), 1000)
-    expect advance(edit panel, 12_000).is_empty()
-    panel.resume_show(press_until(edit panel, 20_000))
-    expect advance(edit panel, 20_100) == [d, b]
+    expect press_and_advance(edit panel, 12_000).is_empty()
+    press_until(edit panel, 20_000)
+    panel.resume_show(20s)
+    expect press_and_advance(edit panel, 20_100) == [d, b]
     expect [d, b].all(cue => state_of(panel, cue) == :fired_by_show(1100ms))
 
     panel.stop_show(20_200ms)
@@ -399,7 +405,8 @@ test "a show is held with an earlier time, resumed, stopped and replaced" {
 test "stopping with an earlier time skips just the waiting entries, running or held" {
   is_held = each(false, true)
   with_show((edit panel) => {
-    panel.fire(c, press_until(edit panel, 11_500))
+    press_until(edit panel, 11_500)
+    panel.fire(c, 11_500ms)
     if is_held { panel.hold_show(11_500ms) }
     panel.stop_show(10_200ms)
     expect state_and_clock(panel) == (:over, 1500) and panel.latest_time == 11_500ms
@@ -426,7 +433,7 @@ test "with no show to act on, holding and stopping only move the time" {
     panel.hold_show(1s)
     panel.stop_show(2s)
     expect state_and_clock(panel) == (:ready, 0) and panel.latest_time == 2s
-    start(edit panel)
+    press_and_start(edit panel)
   })
 }
 
@@ -438,7 +445,7 @@ fn fired_despite_failure(panel: Panel) -> List<CueId> {
 
 test "only a cue whose test stood as failed when it was fired reads so, and it does for good" {
   with_script((edit panel, edit held) => {
-    start(edit panel)
+    press_and_start(edit panel)
     for cue in [b, e] { panel.record_test(cue, :failed, 10_100ms) }
     for cue in [b, d] { panel.fire_despite_failed_test(cue, 10_100ms) }
     expect panel.fire(e, 10_100ms) fails :continuity_failed
@@ -462,49 +469,50 @@ test "only a cue whose test stood as failed when it was fired reads so, and it d
 
 // Following the music
 
-fn music(edit panel: Panel, position_ms: Int, at_ms: Int) {
-  panel.report_music_position(position_ms * 1ms, press_until(edit panel, at_ms))
+fn press_and_report(edit panel: Panel, position_ms: Int, at_ms: Int) {
+  press_until(edit panel, at_ms)
+  panel.report_music_position(position_ms * 1ms, at_ms * 1ms)
 }
 
 test "a position sets the clock forward, and cues fire by the corrected clock" {
   with_show((edit panel) => {
-    music(edit panel, 900, 10_600)
+    press_and_report(edit panel, 900, 10_600)
     expect state_and_clock(panel) == (:running, 900)
-    expect advance(edit panel, 10_699).is_empty()
-    expect advance(edit panel, 10_700) == [d, b]
+    expect press_and_advance(edit panel, 10_699).is_empty()
+    expect press_and_advance(edit panel, 10_700) == [d, b]
     expect [d, b].all(cue => state_of(panel, cue) == :fired_by_show(1000ms))
   })
 }
 
 test "a position sets the clock back, and cues that it goes back past don't fire again" {
   with_show((edit panel) => {
-    expect advance(edit panel, 11_000) == [d, b]
-    music(edit panel, 700, 11_200)
+    expect press_and_advance(edit panel, 11_000) == [d, b]
+    press_and_report(edit panel, 700, 11_200)
     expect state_and_clock(panel) == (:running, 700)
     expect [d, b].all(cue => state_of(panel, cue) == :fired_by_show(1000ms))
-    expect advance(edit panel, 11_500).is_empty()
-    expect advance(edit panel, 13_499).is_empty()
-    expect advance(edit panel, 13_500) == [c]
+    expect press_and_advance(edit panel, 11_500).is_empty()
+    expect press_and_advance(edit panel, 13_499).is_empty()
+    expect press_and_advance(edit panel, 13_500) == [c]
   })
 }
 
 test "a position settles nothing, and the next advance fires what's now due" {
   with_show((edit panel) => {
-    music(edit panel, 1250, 10_500)
+    press_and_report(edit panel, 1250, 10_500)
     expect [d, b].all(cue => state_of(panel, cue) == :waiting)
-    expect advance(edit panel, 10_500) == [d, b]
+    expect press_and_advance(edit panel, 10_500) == [d, b]
     expect [d, b].all(cue => state_of(panel, cue) == :fired_by_show(1250ms))
   })
 }
 
 test "cues that a position makes late are skipped, and stay so if the clock goes back" {
   with_show((edit panel) => {
-    music(edit panel, 1251, 10_500)
-    expect advance(edit panel, 10_500).is_empty()
+    press_and_report(edit panel, 1251, 10_500)
+    expect press_and_advance(edit panel, 10_500).is_empty()
     expect [d, b].all(cue => state_of(panel, cue) == :skipped(:late))
 
-    music(edit panel, 900, 10_500)
-    expect advance(edit panel, 10_600).is_empty()
+    press_and_report(edit panel, 900, 10_500)
+    expect press_and_advance(edit panel, 10_600).is_empty()
     expect state_and_clock(panel) == (:running, 1000)
     expect [d, b].all(cue => state_of(panel, cue) == :skipped(:late))
   })
@@ -512,8 +520,8 @@ test "cues that a position makes late are skipped, and stay so if the clock goes
 
 test "cues that were late but not yet skipped fire if a position puts them on time" {
   with_show((edit panel) => {
-    music(edit panel, 1100, 11_400)
-    expect advance(edit panel, 11_400) == [d, b]
+    press_and_report(edit panel, 1100, 11_400)
+    expect press_and_advance(edit panel, 11_400) == [d, b]
     expect [d, b].all(cue => state_of(panel, cue) == :fired_by_show(1100ms))
   })
 }
@@ -522,26 +530,30 @@ test "a position over 1000 ms from the clock is refused" {
   nearest = each(3400, 1400)
   with_show((edit panel) => {
     for ms in [3401, 1399, Int.max_value()] {
-      expect music(edit panel, ms, 12_400) fails :position_too_far
+      expect press_and_report(edit panel, ms, 12_400) fails :position_too_far
       expect state_and_clock(panel) == (:running, 2400)
     }
 
     expect panel.report_music_position(3_400_001us, 12_400ms) fails :position_too_far
-    music(edit panel, nearest, 12_400)
+    press_and_report(edit panel, nearest, 12_400)
     expect state_and_clock(panel) == (:running, nearest)
   })
 }
 
 test "a position that's negative or out of order is refused" {
   with_show((edit panel) => {
-    expect music(edit panel, each(-1, -5000, Int.min_value()), 10_200) fails :negative_position
+    expect press_and_report(
+      edit panel,
+      each(-1, -5000, Int.min_value()),
+      10_200,
+    ) fails :negative_position
     expect state_and_clock(panel) == (:running, 200)
 
-    _ = press_until(edit panel, 11_000)
-    expect music(edit panel, each(900, -1, 60_000), 10_900) fails :out_of_order
+    press_until(edit panel, 11_000)
+    expect press_and_report(edit panel, each(900, -1, 60_000), 10_900) fails :out_of_order
     expect state_and_clock(panel) == (:running, 1000)
 
-    music(edit panel, 0, 11_000)
+    press_and_report(edit panel, 0, 11_000)
     expect state_and_clock(panel) == (:running, 0)
   })
 }
@@ -553,13 +565,13 @@ test "with no script, before the start or after the end, a position only moves t
   expect bare.report_music_position(0s, 1s) fails :out_of_order
 
   with_script((edit panel, edit _held) => {
-    music(edit panel, each(60_000, 500, -1), 9000)
+    press_and_report(edit panel, each(60_000, 500, -1), 9000)
     expect state_and_clock(panel) == (:ready, 0)
     expect panel.press_dead_man(8999ms) fails :out_of_order
 
-    start(edit panel)
+    press_and_start(edit panel)
     panel.stop_show(10_300ms)
-    music(edit panel, each(800, 60_000, -1), 10_400)
+    press_and_report(edit panel, each(800, 60_000, -1), 10_400)
     expect state_and_clock(panel) == (:over, 300) and panel.latest_time == 10_400ms
   })
 }
@@ -575,15 +587,16 @@ test "a position doesn't count as a press" {
 test "a held show's clock stays still whatever the position, and follows again once it's resumed" {
   with_show((edit panel) => {
     panel.hold_show(10_500ms)
-    music(edit panel, each(0, 500, 1500), 10_600)
+    press_and_report(edit panel, each(0, 500, 1500), 10_600)
     expect state_and_clock(panel) == (:held(:operator), 500) and panel.latest_time == 10_600ms
-    expect music(edit panel, 1501, 11_500) fails :position_too_far
-    expect music(edit panel, -1, 11_500) fails :negative_position
+    expect press_and_report(edit panel, 1501, 11_500) fails :position_too_far
+    expect press_and_report(edit panel, -1, 11_500) fails :negative_position
 
-    panel.resume_show(press_until(edit panel, 20_000))
+    press_until(edit panel, 20_000)
+    panel.resume_show(20s)
     expect state_and_clock(panel) == (:running, 500)
-    music(edit panel, 1000, 20_000)
-    expect advance(edit panel, 20_000) == [d, b]
+    press_and_report(edit panel, 1000, 20_000)
+    expect press_and_advance(edit panel, 20_000) == [d, b]
   })
 }
 
@@ -598,8 +611,8 @@ test "positions that race ahead don't fire the whole show at once" {
   with_show((edit panel) => {
     var fired = List<CueId>()
     for ms in [1000, 2000, 3000, 4000, 5000] {
-      music(edit panel, ms, 10_000) catch _ {}
-      fired.extend(advance(edit panel, 10_000))
+      press_and_report(edit panel, ms, 10_000) catch _ {}
+      fired.extend(press_and_advance(edit panel, 10_000))
     }
 
     expect fired == [d, b]
@@ -610,8 +623,8 @@ test "a player that's stuck for a minute doesn't stall the show" {
   with_show((edit panel) => {
     var fired = List<(CueId, Int)>()
     for ms in 10_900..70_900 by 200 {
-      music(edit panel, 900, ms) catch _ {}
-      for cue in advance(edit panel, ms) { fired.push((cue, ms)) }
+      press_and_report(edit panel, 900, ms) catch _ {}
+      for cue in press_and_advance(edit panel, ms) { fired.push((cue, ms)) }
     }
 
     expect fired == [(d, 12_100), (b, 12_100), (c, 14_100), (e, 16_100)]
@@ -620,67 +633,71 @@ test "a player that's stuck for a minute doesn't stall the show" {
 
 test "a position that takes the total past 1000 ms is refused, and the show runs on" {
   with_show((edit panel) => {
-    music(edit panel, 1000, 10_000)
-    expect advance(edit panel, 10_000) == [d, b]
-    expect music(edit panel, 2000, 10_000) fails :too_much_correction
+    press_and_report(edit panel, 1000, 10_000)
+    expect press_and_advance(edit panel, 10_000) == [d, b]
+    expect press_and_report(edit panel, 2000, 10_000) fails :too_much_correction
     expect panel.report_music_position(1_000_001us, 10s) fails :too_much_correction
-    for ms in [3000, 4000, 5000] { expect music(edit panel, ms, 10_000) fails :position_too_far }
+    for ms in [3000, 4000, 5000] {
+      expect press_and_report(edit panel, ms, 10_000) fails :position_too_far
+    }
+
     expect state_and_clock(panel) == (:running, 1000)
-    expect advance(edit panel, 11_999).is_empty()
-    expect advance(edit panel, 12_000) == [c]
+    expect press_and_advance(edit panel, 11_999).is_empty()
+    expect press_and_advance(edit panel, 12_000) == [c]
   })
 }
 
 test "corrections forward and back cancel out, and a refused one isn't counted" {
   with_show((edit panel) => {
-    music(edit panel, 1200, 10_600)
-    expect music(edit panel, 2001, 11_000) fails :too_much_correction
+    press_and_report(edit panel, 1200, 10_600)
+    expect press_and_report(edit panel, 2001, 11_000) fails :too_much_correction
     expect state_and_clock(panel) == (:running, 1600)
-    music(edit panel, 2000, 11_000)
-    expect music(edit panel, 999, 11_000) fails :position_too_far
-    music(edit panel, 1000, 11_000)
-    music(edit panel, 0, 11_000)
-    expect music(edit panel, -1, 11_000) fails :negative_position
+    press_and_report(edit panel, 2000, 11_000)
+    expect press_and_report(edit panel, 999, 11_000) fails :position_too_far
+    press_and_report(edit panel, 1000, 11_000)
+    press_and_report(edit panel, 0, 11_000)
+    expect press_and_report(edit panel, -1, 11_000) fails :negative_position
     expect state_and_clock(panel) == (:running, 0)
   })
 }
 
 test "a stuck player is followed until it has cost the show 1000 ms" {
   with_show((edit panel) => {
-    for ms in 10_900..=11_900 by 200 { music(edit panel, 900, ms) }
-    expect advance(edit panel, 11_999).is_empty()
-    expect advance(edit panel, 12_000) == [d, b]
-    expect music(edit panel, 900, 12_100) fails :too_much_correction
+    for ms in 10_900..=11_900 by 200 { press_and_report(edit panel, 900, ms) }
+    expect press_and_advance(edit panel, 11_999).is_empty()
+    expect press_and_advance(edit panel, 12_000) == [d, b]
+    expect press_and_report(edit panel, 900, 12_100) fails :too_much_correction
     expect state_and_clock(panel) == (:running, 1100) and panel.latest_time == 12_100ms
   })
 }
 
 test "the total starts again at a resume but not a refused one, and a held show ignores it" {
   with_show((edit panel) => {
-    music(edit panel, 900, 10_200)
+    press_and_report(edit panel, 900, 10_200)
     expect panel.resume_show(10_200ms) fails :not_held
-    expect music(edit panel, 1201, 10_200) fails :too_much_correction
+    expect press_and_report(edit panel, 1201, 10_200) fails :too_much_correction
 
     panel.hold_show(10_250ms)
-    music(edit panel, 1900, 10_500)
+    press_and_report(edit panel, 1900, 10_500)
     expect state_and_clock(panel) == (:held(:operator), 950)
 
-    panel.resume_show(press_until(edit panel, 11_000))
-    music(edit panel, 1950, 11_000)
-    expect music(edit panel, 1951, 11_000) fails :too_much_correction
+    press_until(edit panel, 11_000)
+    panel.resume_show(11s)
+    press_and_report(edit panel, 1950, 11_000)
+    expect press_and_report(edit panel, 1951, 11_000) fails :too_much_correction
   })
 }
 
 test "the total is kept through a refused start, and starts again with the next show" {
   with_show((edit panel) => {
-    music(edit panel, 1000, 10_000)
+    press_and_report(edit panel, 1000, 10_000)
     expect panel.start_show(10s) fails :already_started
-    expect music(edit panel, 1001, 10_000) fails :too_much_correction
+    expect press_and_report(edit panel, 1001, 10_000) fails :too_much_correction
 
     panel.stop_show(10s)
     panel.load_script(script([(c, 3000)]))
     panel.start_show(10s)
-    music(edit panel, 1000, 10_000)
+    press_and_report(edit panel, 1000, 10_000)
     expect state_and_clock(panel) == (:running, 1000)
   })
 }
@@ -696,8 +713,8 @@ test "whatever the player reads, each cue is settled within a second of its time
     for (pause_ms, drift_ms) in readings {
       run_ms += pause_ms
       position_ms = panel.show_clock().ms() + pause_ms + drift_ms
-      music(edit panel, position_ms, 10_000 + run_ms) catch _ {}
-      _ = advance(edit panel, 10_000 + run_ms)
+      press_and_report(edit panel, position_ms, 10_000 + run_ms) catch _ {}
+      _ = press_and_advance(edit panel, 10_000 + run_ms)
       for entry in panel.show_entries() {
         due_in_ms = entry.show_time.ms() - run_ms
         expect if entry.state == :waiting { due_in_ms > -1000 } else { due_in_ms <= 1000 }
@@ -719,9 +736,10 @@ test "10,000 cues over twenty minutes each fire at exactly their show time" {
   {
     for rail in 0..250 { held.push(panel.arm(rail, 0s)) }
     for cue in cues { panel.record_test(cue, :passed, 0s) }
-    panel.start_show(press_until(edit panel, 10_000))
+    press_until(edit panel, 10_000)
+    panel.start_show(10s)
     for ms in 0..1_200_000 by 10 {
-      fired = advance(edit panel, 10_000 + ms)
+      fired = press_and_advance(edit panel, 10_000 + ms)
       expect fired == if ms % 120 == 0 { [cues[ms / 120]] } else { [] }
     }
   } catch reason {
