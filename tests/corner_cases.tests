@@ -1,15 +1,12 @@
 // Short sequences of reports that show the panel's corners, such as which reason is given when
 // several are true.
-import firing_panel { ArmedRail, CueId, IgniterClass, Microamps, Panel, Refusal, ScriptEntry }
+import firing_panel { ArmedRail, CueId, IgniterClass, Microamps, Panel, Refusal }
+import ../show/helpers { script }
 
 const a = CueId { rail: 0, position: 0 }
 const b = CueId { rail: 0, position: 1 }
 const c = CueId { rail: 1, position: 0 }
 const missing = CueId { rail: 3, position: 0 }
-
-fn script(entries: [(CueId, Int)]) -> List<ScriptEntry> {
-  entries.map(((cue, ms)) => ScriptEntry { cue, show_time: ms * 1ms })
-}
 
 // Runs the steps on a new panel. Rail 0 has cues A and B, rail 1 has C, and rail 2 has none.
 fn with_new_panel<E: Shown>(steps: fn(edit Panel, edit List<ArmedRail>) fails E) {
