@@ -142,18 +142,6 @@ test "a position that comes as the press gets too old finds the show held" {
   })
 }
 
-test "positions that race ahead don't fire the whole show at once" {
-  with_show((edit panel) => {
-    var fired = List<CueId>()
-    for ms in [1000, 2000, 3000, 4000, 5000] {
-      press_and_report(edit panel, ms, 10_000) catch _ {}
-      fired.extend(press_and_advance(edit panel, 10_000))
-    }
-
-    expect fired == [d, b]
-  })
-}
-
 test "a player that's stuck for a minute doesn't stall the show" {
   with_show((edit panel) => {
     var fired = List<(CueId, Int)>()
@@ -166,14 +154,16 @@ test "a player that's stuck for a minute doesn't stall the show" {
   })
 }
 
-test "a position that takes the total past 1000 ms is refused, and the show runs on" {
+test "positions that race ahead are refused past a total of 1000 ms, and the show runs on" {
   with_show((edit panel) => {
     press_and_report(edit panel, 1000, 10_000)
     expect press_and_advance(edit panel, 10_000) == [d, b]
-    expect press_and_report(edit panel, 2000, 10_000) fails :too_much_correction
     expect panel.report_music_position(1_000_001us, 10s) fails :too_much_correction
+    expect press_and_report(edit panel, 2000, 10_000) fails :too_much_correction
+    expect press_and_advance(edit panel, 10_000).is_empty()
     for ms in [3000, 4000, 5000] {
       expect press_and_report(edit panel, ms, 10_000) fails :position_too_far
+      expect press_and_advance(edit panel, 10_000).is_empty()
     }
 
     expect state_and_clock(panel) == (:running, 1000)
