@@ -74,3 +74,34 @@ test "the marked function waives no other rule" {
     expect panel.fire_despite_failed_test(second_cue, 13s) fails :not_armed
   })
 }
+
+fn Panel.fired_despite_failure(self) -> List<CueId> {
+  @cues().filter(cue => @was_fired_despite_failed_test(cue))
+}
+
+test "only a cue whose test stood as failed when it was fired reads so, and it does for good" {
+  var panel = Panel.new(1, [List.filled(4, igniter_class(200_000))])
+  [failed, passed, mended, _] = panel.cues() else panic("the rail has four cues")
+  panel.turn_key_on(0s)
+  panel.press_dead_man(0s)
+
+  first_arming = panel.arm(0, 0s)
+  or_panic(() => {
+    for cue in [failed, passed, mended] { panel.record_test(cue, :passed, 0s) }
+    for cue in [failed, mended] { panel.record_test(cue, :failed, 0s) }
+    for cue in [failed, passed] { panel.fire_despite_failed_test(cue, 0s) }
+  })
+
+  expect panel.fire(mended, 0s) fails :continuity_failed
+  expect panel.fired_despite_failure() == [failed] and panel.cue_state(failed) == :fired
+  panel.disarm(take first_arming, 1s)
+
+  second_arming = panel.arm(0, 1s)
+  panel.test_and_fire(mended, 1s)
+  panel.remove_key(2s)
+  panel.disarm(take second_arming, 2s)
+  panel.turn_key_on(3s)
+  expect panel.cycle_switch(0, 3s) is none
+  expect panel.fired_despite_failure() == [failed]
+  expect not panel.was_fired_despite_failed_test(CueId { rail: 2, position: 0 })
+}

@@ -48,30 +48,14 @@ test "a script whose cues are all fired by hand is over before it starts" {
   })
 }
 
-fn fired_despite_failure(panel: Panel) -> List<CueId> {
-  panel.cues().filter(cue => panel.was_fired_despite_failed_test(cue))
-}
-
-test "only a cue whose test stood as failed when it was fired reads so, and it does for good" {
-  with_script((edit panel, edit held) => {
+test "a failed cue that's fired during a show reads as fired by hand, and keeps its mark" {
+  with_script(failed: b, steps: (edit panel, edit _held) => {
     press_and_start(edit panel)
-    for cue in [b, e] { panel.record_test(cue, :failed, 10_100ms) }
-    for cue in [b, d] { panel.fire_despite_failed_test(cue, 10_100ms) }
-    expect panel.fire(e, 10_100ms) fails :continuity_failed
-    expect fired_despite_failure(panel) == [b]
-    expect panel.cue_state(b) == :fired and state_of(panel, b) == :fired_by_hand
+    panel.fire_despite_failed_test(b, 10_100ms)
+    expect state_of(panel, b) == :fired_by_hand
 
-    panel.disarm(held.remove(1), 10_200ms)
-    held.push(panel.arm(1, 10_200ms))
-    panel.record_test(e, :passed, 10_200ms)
-    panel.fire(e, 10_200ms)
-    panel.remove_key(10_200ms)
-    panel.turn_key_on(10_200ms)
-    panel.disarm(held.remove(0), 10_200ms)
-    held.push(panel.arm(0, 10_200ms))
     panel.stop_show(10_200ms)
     panel.load_script(script([(c, 0)]))
-    expect fired_despite_failure(panel) == [b]
-    expect not panel.was_fired_despite_failed_test(CueId { rail: 2, position: 0 })
+    expect panel.cues().filter(cue => panel.was_fired_despite_failed_test(cue)) == [b]
   })
 }
