@@ -334,6 +334,6 @@ theirs unnoticed, though each panel still has to get one.
 wording, and that a venue's ban stops a build. So are that a script's ties fire as listed, that an
 advance and the check list their cues in firing order, and that a show of 10,000 cues runs quickly.
 Generated sequences of reports, with and without a show, are also compared with a separate model.
-test/firmware_and_page.sh runs the library above from C and the page in a simulated browser, and
-checks the limit of each. test/interface.sh fails if the package gains a public call that the
+test/firmware.sh runs the library above from C, test/page.sh runs the page in a simulated browser,
+and they check the limit of each. test/interface.sh fails if the package gains a public call that the
 panel's claims wouldn't cover.
