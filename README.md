@@ -321,8 +321,8 @@ your code's job. So is lighting a show's cues as soon as an advance returns them
 
 ## What's checked in other ways
 **As your program is built.** Each `ArmedRail` has to be handed back on every path. You can't copy,
-forge or change one, or copy a panel, or set a panel's fields. test/venue_build.sh tries each of
-these, and the example and the ban above, in a new project. A program that panics, hangs or is
+forge or change one, or copy a panel, or set a panel's fields. test/misuse.sh tries each of
+these in a new project, as test/examples.sh and test/ban.sh do the example and the ban above. A program that panics, hangs or is
 killed hands nothing back, so the hardware has to disarm by itself then.
 
 **At run time.** `disarm` panics on an `ArmedRail` from a panel with another id, or for a rail whose

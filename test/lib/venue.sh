@@ -54,10 +54,40 @@ copy_sample() {
 # Takes a copy's name and a file, and has the file import that copy.
 import_copy() { rewrite "$2" sed "s|^import pyro/firing_panel|import $1|"; }
 
+# Writes a program that arms a rail, fails its cue's test and then runs the given lines.
+write_program() {
+  cat > src/main.stet <<END
+import pyro/firing_panel { CueId, IgniterClass, Microamps, Panel }
+
+fn main() {
+  cue = CueId { rail: 0, position: 0 }
+  var panel = Panel.new(1, [[IgniterClass.new(Microamps(200_000))]])
+  panel.turn_key_on(0s)
+  panel.press_dead_man(0s)
+  armed = panel.arm(0, 0s)
+  panel.record_test(cue, :failed, 0s) catch e { panic("{e}") }
+$(printf '  %s\n' "$@")
+  Console.print("{panel.rail_state(0) else panic("no rail")}")
+}
+END
+}
+
+# Lines for that program.
+disarm='panel.disarm(take armed, 1s)'
+fire='panel.fire(cue, 1s) catch _ {}'
+fire_anyway='panel.fire_despite_failed_test(cue, 1s) catch _ {}'
+
 # Checking
 
 # Runs stet with the given arguments.
 passes() { stet "$@" > "$work/log" 2>&1 || { cat "$work/log"; exit 1; }; }
+
+# Builds and runs the main program, which has to print just the given lines.
+prints() {
+  passes build
+  tmp/main > "$work/log"
+  printf '%s\n' "$@" | diff - "$work/log"
+}
 
 # Takes the error's code, and then what to build if it isn't the main program.
 is_rejected_as() {
