@@ -41,10 +41,10 @@ fn measure(cue: CueId, _current: Microamps) -> Continuity {
 
 fn test_continuity(edit panel: Panel, at: Duration) -> Text {
   var lines: List<Text> = ["continuity test"]
-  for allowed in panel.testable_cues() {
-    outcome = measure(allowed.cue, allowed.current)
-    panel.record_test(allowed.cue, outcome, at)
-    lines.push("{label(allowed.cue)} {outcome} at {Int(allowed.current)} microamps")
+  for cue_test in panel.testable_cues() {
+    outcome = measure(cue_test.cue, cue_test.current)
+    panel.record_test(cue_test.cue, outcome, at)
+    lines.push("{label(cue_test.cue)} {outcome} at {Int(cue_test.current)} microamps")
   }
 
   lines.join("\n        ")

@@ -22,10 +22,13 @@ fn label(cue: CueId) -> Text { "cue {cue.rail}.{cue.position}" }
 fn say(at: Duration, line: Str) { Console.print("{at.float_seconds().to_fixed(1)}s  {line}") }
 
 // These stand in for the hardware. The peony has a loose wire.
-fn has_continuity(cue: CueId, _current: Microamps) -> Bool { cue != peony }
+fn measure(cue: CueId, _current: Microamps) -> Continuity {
+  if cue == peony { :failed } else { :passed }
+}
+
 fn is_dead_man_down(now: Duration) -> Bool { now <= 11s or now >= 31s }
-fn is_start_pressed(now: Duration) -> Bool { 10s <= now <= 10.5s }
-fn is_resume_pressed(now: Duration) -> Bool { 32s <= now <= 33.5s }
+fn is_start_down(now: Duration) -> Bool { 10s <= now <= 10.5s }
+fn is_resume_down(now: Duration) -> Bool { 32s <= now <= 33.5s }
 fn light(cue: CueId, now: Duration) { say(now, "{label(cue)} FIRED") }
 
 // A finger keeps a button down for many ticks, and that has to count as one push.
@@ -40,14 +43,9 @@ fn Button.is_new_push(edit self, is_down: Bool) -> Bool {
 fn prepare(edit panel: Panel, edit armed_rails: List<ArmedRail>) {
   panel.turn_key_on(0s)
   for rail in 0..2 { armed_rails.push(panel.arm(rail, 1s)) }
-  for allowed in panel.testable_cues() {
-    outcome: Continuity = if has_continuity(allowed.cue, allowed.current) {
-      :passed
-    } else {
-      :failed
-    }
-
-    panel.record_test(allowed.cue, outcome, 2s)
+  for cue_test in panel.testable_cues() {
+    outcome = measure(cue_test.cue, cue_test.current)
+    panel.record_test(cue_test.cue, outcome, 2s)
   }
 
   for blocked in panel.check_script() {
@@ -85,12 +83,14 @@ fn describe_show(panel: Panel) -> Text {
 fn describe_entry(state: EntryState) -> Text {
   match state {
     :waiting => "is STILL LIVE"
-    :fired_by_show(show_time) => "was fired at show time {show_time}"
+    :fired_by_show(clock) => "was fired at show time {clock}"
     :fired_by_hand => "was fired by hand"
     :skipped(reason) => "is STILL LIVE: {reason}"
   }
 }
 
+// The script and the buttons are arguments so that the tests can try others, such as a button that
+// sticks. Your own program can read its buttons directly.
 fn play(
   entries: [ScriptEntry],
   is_start_down: fn(Duration) -> Bool,
@@ -120,4 +120,4 @@ fn play(
   }
 }
 
-fn main() { play(script, is_start_pressed, is_resume_pressed) }
+fn main() { play(script, is_start_down, is_resume_down) }

@@ -71,7 +71,7 @@ test "a cue that's due while the start button is still down fires on time" {
 }
 
 test "a resume button that sticks before a hold is refused once, and never resumes the show" {
-  expect lines_of(script, is_start_pressed, now => now >= 12s) == [
+  expect lines_of(script, is_start_down, now => now >= 12s) == [
     "2.0s  cue 0.1 can't fire: the cue failed its continuity test",
     "10.0s  cue 0.0 FIRED",
     "10.0s  running",

@@ -1,6 +1,6 @@
 // A show that's started 400 ms after its music, and catches up with it. One reading of the music's
 // position is garbled on the way. See scripted_show.stet for the rest of running a show.
-import firing_panel { ArmedRail, CueId, IgniterClass, Microamps, Panel, ScriptEntry }
+import firing_panel { ArmedRail, Continuity, CueId, IgniterClass, Microamps, Panel, ScriptEntry }
 
 // Show times count from the start of the music.
 const script = [
@@ -11,9 +11,9 @@ const script = [
 fn say(at: Duration, line: Str) { Console.print("{at.float_seconds().to_fixed(1)}s  {line}") }
 
 // These stand in for the hardware. The music starts at 10 s, and is read five times a second.
-fn has_continuity(_cue: CueId, _current: Microamps) -> Bool { true }
+fn measure(_cue: CueId, _current: Microamps) -> Continuity { :passed }
 fn is_dead_man_down(now: Duration) -> Bool { now >= 10s }
-fn is_start_pressed(now: Duration) -> Bool { 10.4s <= now <= 11.4s }
+fn is_start_down(now: Duration) -> Bool { 10.4s <= now <= 11.4s }
 fn light(cue: CueId, now: Duration) { say(now, "cue {cue.rail}.{cue.position} FIRED") }
 
 fn new_music_position(now: Duration) -> Duration? {
@@ -33,9 +33,9 @@ fn Button.is_new_push(edit self, is_down: Bool) -> Bool {
 fn prepare(edit panel: Panel, edit armed_rails: List<ArmedRail>) {
   panel.turn_key_on(0s)
   armed_rails.push(panel.arm(0, 1s))
-  for allowed in panel.testable_cues() {
-    is_good = has_continuity(allowed.cue, allowed.current)
-    panel.record_test(allowed.cue, if is_good { :passed } else { :failed }, 2s)
+  for cue_test in panel.testable_cues() {
+    outcome = measure(cue_test.cue, cue_test.current)
+    panel.record_test(cue_test.cue, outcome, 2s)
   }
 }
 
@@ -55,6 +55,8 @@ fn tick(edit panel: Panel, now: Duration, wants_start: Bool) {
   for cue in panel.advance_show(now) { light(cue, now) }
 }
 
+// The button is an argument so that the tests can try other pushes. Your own program can read it
+// directly.
 fn play(is_start_down: fn(Duration) -> Bool) {
   class = IgniterClass.new(Microamps(200_000))  // Take the real figure from the data sheet.
   var panel = Panel.new(1, [[class, class]])
@@ -73,4 +75,4 @@ fn play(is_start_down: fn(Duration) -> Bool) {
   for armed in take armed_rails { panel.disarm(take armed, 15s) }
 }
 
-fn main() { play(is_start_pressed) }
+fn main() { play(is_start_down) }
