@@ -1,22 +1,46 @@
 # firing_panel
 
-The interlock rules of a fireworks firing panel, as a Stet package: key, arm, continuity test, fire.
-You report what the operator does, and when. It says which cues may be tested, at what current, and
-which may fire, and it can run a timed script. It reads no clock and drives no hardware, so firmware
-and simulators can share it.
+This Stet package holds the safety rules of a fireworks firing panel, so that a panel's firmware and
+a training simulator can share them. Your program tells it what the operator does, and when. It says
+which fireworks may be tested, at what current, and which may fire. It can also run a timed show, in
+step with music. It reads no clock and drives no hardware.
 
-An armed rail can never be forgotten, and that puts a limit on each of those uses:
+A **cue** is one firework's electric igniter, and a **rail** is a group of cues that share an arm
+switch. The operator fires a cue in four steps:
+1. Turn the panel's **key** on.
+2. **Arm** the cue's rail.
+3. Run a **continuity test**, which sends a small current through the igniter to check its wiring.
+   That current is below the **no-fire current** of the igniter's class, which is the most that its
+   maker guarantees won't light it.
+4. Press the **dead-man** switch, which shows that someone is at the controls, and fire within two
+   seconds.
+
+A call that tells the panel what happened, and takes its time `at`, is a **report**. The panel
+refuses a report that would break a rule, and says why. Crews sometimes fire a cue that failed its
+test, since a marginal connection often still lights. Only `fire_despite_failed_test` allows that.
+It's called the **marked function**, and a venue can forbid it.
+
+## Two limits to know first
+Arming a rail gives your program an `ArmedRail`, which it has to hand back by disarming, or it
+doesn't build. So an armed rail can never be forgotten, but that has two costs:
 - **Firmware in another language can't arm a rail in one call and disarm it in a later one.** Such a
   library doesn't build. Write the event loop in Stet, and have it call your firmware. See
   [Firmware in another language](#firmware-in-another-language).
 - **A web page can't keep a panel between events.** Keep the reports, and replay them on a new panel
   at each event. See [A simulator on a web page](#a-simulator-on-a-web-page).
 
-Add it to your project, where DIR is this folder:
+## Firing your first cue
+Make a project and add the package to it, where DIR is the full path of this folder:
 
-    stet add DIR pyro/firing_panel
+```sh
+stet new venue tool empty
+cd venue
+stet add DIR pyro/firing_panel
+```
 
-```stet
+Replace src/main.stet with this program:
+
+```stet file=src/main.stet
 import pyro/firing_panel { CueId, IgniterClass, Microamps, Panel }
 
 fn test_and_fire(edit panel: Panel, cue: CueId) {
@@ -43,11 +67,19 @@ fn main() {
 }
 ```
 
-demo/main.stet is an event loop with several rails. Run it with `stet run demo/main.stet`.
+Run it with `stet run`, and it prints:
+
+```text
+testing at 40000 microamps
+fire
+```
+
+For a longer example, demo/main.stet is an event loop with several rails. Run it from this folder
+with `stet run demo/main.stet`.
 
 ## Calls
-Rails and cues count from 0. A refused call fails with a `Refusal`, or for a script a
-`ScriptRefusal`. Those print as sentences, as do the reasons for a hold and a skip.
+Rails and cues count from 0. A refused call fails with a `Refusal`, or for a show's script a
+`ScriptRefusal`. Both print as sentences.
 
 A time is a Duration since a start that you choose, such as power-on, on a clock that doesn't stop,
 go back or wrap. **If the times stop rising, a dead-man press never gets old.** That also happens
@@ -60,27 +92,32 @@ microseconds since 1970.
 | `remove_key(at)` | Disarms every rail, and holds a running show. It's never refused. |
 | `arm(rail, at)` | Arms a rail, and returns an `ArmedRail` that you have to hand back. |
 | `disarm(take armed, at)` | Turns the arm switch off. The rail ends as fired if all its cues were, and otherwise as disarmed. |
-| `testable_cues()`, `test_current(cue)` | Say which cues may be tested, and at what current: a fifth of the no-fire current, up to 50 mA. |
+| `testable_cues()`, `test_current(cue)` | Say which cues may be tested, and at what current: a fifth of the no-fire current, rounded down, and at most 50 mA. |
 | `record_test(cue, outcome, at)` | Records `:passed` or `:failed`. A failure stands until the rail is armed again. |
-| `press_dead_man(at)` | Allows firing for the next 2000 ms. While the switch is held, keep reporting it. |
+| `press_dead_man(at)` | Allows firing for the next 2000 ms. While the switch is held, keep reporting it. A switch that's jammed down therefore allows firing. |
 | `fireable_cues(now)`, `fire_refusal(cue, now)` | Say which cues may fire now, or why one may not. |
 | `fire(cue, at)` | Records a cue that passed its test as fired. |
-| `fire_despite_failed_test(cue, at)` | The same, and also accepts a cue that failed its test. |
+| `fire_despite_failed_test(cue, at)` | Does the same, and also accepts a cue that failed its test. |
 | `was_fired_despite_failed_test(cue)` | Says if a cue's test stood as failed when it was fired. **Such a cue may well be still live,** though it reads as fired, so check before you clear the site. It lasts as long as the panel. |
 | `cues()`, `rail_state(rail)`, `cue_state(cue)`, `igniter_class(cue)` | Read the panel, for a display. |
 
 ## Running a scripted show
-Start from demo/scripted_show.stet, a whole show in one file. Run it with
-`stet run demo/scripted_show.stet`. It loads a script, arms and tests the rails, checks the script
-and starts. Then, many times a second, it reports the switches, calls `advance_show` and lights the
-cues that come back.
+A **script** lists cues, each with its **show time**, which is when to fire it by the show's own
+clock. A show that's **held** is paused, with that clock stopped. An entry of the script is
+**waiting** until it's fired or skipped. The reasons for a hold and a skip print as sentences.
+
+Start from demo/scripted_show.stet, which is a whole show in one file. Run it from this folder with
+`stet run demo/scripted_show.stet`. To use it in your project, change its import to
+`pyro/firing_panel`. It loads a script, arms and tests the rails, checks the script and starts.
+Then, many times a second, it reports the switches, calls `advance_show` and lights the cues that
+come back.
 
 | Call | What it does |
 |-|-|
 | `load_script(entries)` | Takes a `ScriptEntry { cue, show_time }` for each cue, in any order. Ties fire as listed. It's refused while a show is running or held, if it's empty, or for a cue that doesn't exist, has fired or is listed again, or a negative time. |
 | `check_script()` | Lists the waiting entries that couldn't fire as things stand, and why. It ignores the dead-man and the time. |
 | `start_show(at)`, `resume_show(at)` | Start a ready script, or restart a held show. Both need the key on and a press under 2000 ms old. |
-| `advance_show(at)` | Settles each waiting entry whose time has come, and returns the cues to light. It skips for good an entry that's over 250 ms late, or that `fire` would refuse. |
+| `advance_show(at)` | Fires each waiting entry whose time has come, and returns the cues to light. It skips for good an entry that's over 250 ms late, or that `fire` would refuse. |
 | `report_music_position(position, at)` | Sets a running show's clock to the music's position. See below. |
 | `hold_show(at)` | Holds a running show, and stops its clock. It's never refused. |
 | `stop_show(at)` | Ends a running or held show, and skips its waiting entries. It's never refused. |
@@ -93,6 +130,8 @@ cues that come back.
   will restart a show that holds. If a push is refused, **catch that, and go on advancing.**
 - A show runs whether or not its rails are armed, and skips the cues that can't fire. So call
   `check_script` before you start or resume, above all once the key has been removed.
+- The check gives one reason for each entry, so it doesn't show a failed test while the key is out
+  or the rail is disarmed. `cue_state` does, until the rail is armed again.
 - Testing, arming and firing by hand work during a show too. The show never uses the marked
   function.
 - A show is over once no entry is waiting. That disarms nothing, and **a skipped cue is still
@@ -123,9 +162,9 @@ a show that's started 400 ms late. Run it with `stet run demo/soundtrack.stet`.
 - A position isn't a press of the dead-man, so keep reporting that too.
 
 ## Forbidding cues that failed their test
-`fire_despite_failed_test` is the marked function. To forbid it, make the `limits` block in the
-venue's package.stet begin like this. A program or a library that calls it then doesn't build,
-whichever copy of the package it uses, and whatever name that was added under.
+To forbid the marked function, `fire_despite_failed_test`, make the `limits` block in the venue's
+package.stet begin like this. A program or a library that calls it then doesn't build, whichever
+copy of the package it uses, and whatever name that was added under.
 
     limits
       nobody may use other opt-outs

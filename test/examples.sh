@@ -3,9 +3,17 @@
 . test/lib/venue.sh
 use_starter tool empty
 
-check "the README's example runs under the ban, and is proved not to panic"
+check "the README's first program runs as it's shown"
+mkdir "$work/empty"  # The README's own commands make the project.
+cd "$work/empty"
+eval "$(readme_block sh | sed 's|DIR|"$package"|')" > /dev/null
+copy_sample src/main.stet
+stet run > run.log
+readme_block text | diff - run.log
+
+check "the README's first program runs under the ban, and is proved not to panic"
 set_limits "$limits_line" "$ban"
-{ echo "must not panic"; sed -n '/^```stet$/,/^```$/{/^```/!p;}' "$readme"; } > src/main.stet
+{ echo "must not panic"; readme_block 'stet file=src/main.stet'; } > src/main.stet
 passes prove
 prints 'testing at 40000 microamps' fire
 

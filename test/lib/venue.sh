@@ -45,9 +45,12 @@ set_limits() {
   rewrite package.stet env lines="$(printf '%s\n' "$@")" awk '/^limits/ { $0 = ENVIRON["lines"] } 1'
 }
 
+# Prints README.md's block of code that has the given words after its backticks.
+readme_block() { sed -n "\\|^\`\`\`$1\$|,/^\`\`\`\$/{/^\`\`\`/!p;}" "$readme"; }
+
 # Writes the file that README.md gives for a path.
 copy_sample() {
-  sed -n "\\|^\`\`\`stet file=$1\$|,/^\`\`\`\$/{/^\`\`\`/!p;}" "$readme" > "$1"
+  readme_block "stet file=$1" > "$1"
   [ -s "$1" ] || { echo "README.md has no $1"; exit 1; }
 }
 
