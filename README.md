@@ -297,82 +297,100 @@ view Page() {
 ```
 
 ## What's proved
-A report is any call that takes a time `at`. These rules hold for the reports that you give, and the
-package can't tell if those are true. Nothing is saved, so after a restart a new panel doesn't know
-which cues fired or failed.
-- A cue's test current is above zero and below the no-fire current of the class that it was given.
-  It's a fifth of that, up to 50 mA.
-- A cue fires only while the key is on, its rail is armed and the last dead-man press is under
-  2000 ms old. It fires only if it was tested since its rail was armed, and only once.
+These four main rules are proved for every sequence of reports:
+1. **A cue's test current is always below the no-fire current** of the class that it was given.
+2. **A cue fires only while the key is on, its rail is armed and the last dead-man press is under
+   2000 ms old.**
+3. **Removing the key disarms every rail at once.**
+4. **A cue that has failed a test since its rail was armed fires only through the marked function.**
+
+The proofs stop at the package's calls. It can't tell if your reports are true. Sending the right
+current, and only when it's allowed, is your code's job, and so is lighting a show's cues as soon as
+an advance returns them. Nothing is saved, so after a restart a new panel doesn't know which cues
+fired or failed.
+
+The rules below are proved too.
+
+### Arming
+- Only `arm` arms a rail, and only with the key on. The rail's switch has to be turned off between
+  armings, even if the key was removed.
+- A rail stays armed until it's disarmed, the key is removed or its last cue fires. It reads as
+  fired only if all its cues are.
+- Once every `ArmedRail` has been handed back, no rail is armed. That's proved for a program with
+  one or two panels, even if they share an id and their `ArmedRail`s get swapped.
+
+### Testing and firing
+- The test current is the one that [Calls](#calls) gives, and is never zero.
+- A cue fires only if it was tested since its rail was armed, and only once. Only arming clears a
+  test result.
+- The lists of cues that may be tested and fired have just those that the rules allow, in order and
+  each once. `fire` accepts each cue that's listed for that time.
+- A cue reads as fired despite a failed test exactly when it was, and nothing clears that.
+
+### Reports
 - Every report moves the panel's time up to its own, even if it's refused, and nothing moves it
   back. So once a report is dated 2000 ms or more after the last press, nothing fires until the next
-  press. Questions such as `fireable_cues(now)` aren't reports, and don't move the time.
-- Removing the key disarms every rail. Only `arm` arms one, and only with the key on.
-- A cue that has failed a test since its rail was armed fires only through the marked function.
-- A cue reads as fired despite a failed test exactly when its test stood as failed as it fired, and
-  nothing clears that.
-- The lists of cues that may be tested and fired have just the cues that the rules allow, in order
-  and each once. `fire` accepts each cue that's listed for that time.
-- `disarm` leaves its rail fired or disarmed, and a rail is fired only if all its cues are.
-- A report about one rail or cue leaves the other rails and cues as they were. An armed rail stays
-  armed until it's disarmed, the key is removed or its last cue fires. Only arming clears a test
-  result, and a refused report changes nothing but the time, which a running show follows.
-- The reason that a refusal gives is true, and `fire` gives the one that `fire_refusal` foretold.
-- A rail's arm switch has to be turned off between armings, even if the key was removed.
-- Once every `ArmedRail` has been handed back, no rail is armed. That's proved for a program with
-  one or two panels, even if the two share an id and their `ArmedRail`s get swapped.
-- Nothing in the package panics, if each `ArmedRail` goes back to the panel that it came from.
+  press. A question such as `fireable_cues(now)` isn't a report, and doesn't move the time.
+- A refused report changes nothing but the time, which a running show follows. Its reason is true,
+  and `fire` gives the one that `fire_refusal` foretold.
+- A report about one rail or cue leaves the others as they were.
+- No call panics, if each `ArmedRail` goes back to the panel that it came from.
 
-A show's rules go by the show's own clock, which the music can put up to a second out each time that
+### Shows
+These rules go by the show's own clock, which the music can put up to a second out each time that
 the show is started or resumed.
-- The show fires a cue only while it's running, and only when its clock reads from the cue's show
-  time to 250 ms after. It fires only what `fire` would accept at that moment.
-- While the show runs, an advance fires each waiting entry that's due, unless it's over 250 ms late
-  or `fire` would refuse it. Such an entry is skipped, with a true reason, and is never retried. The
-  advance returns just the cues that it fired, each once.
-- Only starting and resuming set a show running, and both need the key on and a press under 2000 ms
-  old. It holds when the operator says so, when the key is removed, or at the instant that the last
-  press becomes 2000 ms old.
-- A held show stays held, with its clock still, until it's resumed or stopped, or its last waiting
-  cue is fired by hand.
-- The clock starts at zero and is never negative. It moves with the panel's time only while the show
-  runs. Only the music's position corrects it, by at most 1000 ms for each report.
-- The corrections since the last start or resume never add up to more than 1000 ms either way. So
-  for as long as the show runs on from there, its clock is within 1000 ms of where time alone would
-  have put it. That's proved for a show of up to 36,000 years.
-- A position is refused if it's out of order. While the show is running or held, it's also refused
-  if it's negative, or over 1000 ms from the clock at that time. While it's running, it's refused
-  too if it would take the total past 1000 ms. Any other is accepted, but sets the clock only if the
-  show is running.
-- Reporting a position fires no cue, skips no entry, and never counts as a press of the dead-man.
-- Stopping a running or held show skips just its waiting entries. A show is over exactly when no
-  entry is waiting.
-- An entry reads as fired by hand exactly when its cue has fired, but not by the show.
-- A script is refused if a show is running or held, or the script is empty or has a bad entry.
-  Any other is loaded whole, in order of show time. A refused load changes nothing, and if it blames
-  an entry, that's the first bad one.
-- `check_script` lists just the waiting entries that the key, the arming or a test would keep from
-  firing, each with a true reason. An entry that it doesn't list can still be skipped as late.
-- `advance_show` and `stop_show` never hang.
+- **Loading.** A script is refused only for the reasons given above, and then nothing changes. If an
+  entry is blamed, it's the first bad one. Any other script is loaded whole, in order of show time.
+- **Checking.** `check_script` lists just the waiting entries that the key, the arming or a test
+  would keep from firing, each with a true reason. One that it doesn't list can still be skipped as
+  late.
+- **Firing.** The show fires a cue only while it's running, only from the cue's show time to 250 ms
+  after, and only if `fire` would accept it. An advance fires every waiting entry that meets those
+  rules, and returns just those cues, each once.
+- **Skipping.** A running show's advance skips any other entry that's due, with a true reason, and
+  never retries it. Stopping skips just the waiting entries. Neither call ever hangs.
+- **Holding.** A show holds when the operator says so, when the key is removed, or at the instant
+  that the last press becomes 2000 ms old. It stays held, with its clock still, until it's resumed
+  or stopped, or its last waiting cue is fired by hand. Only a start or a resume sets it running.
+- **Reading.** A show is over exactly when no entry is waiting. An entry reads as fired by hand
+  exactly when its cue has fired, but not by the show.
 
-The proofs stop at the package's calls. Sending the right current, and only when it's allowed, is
-your code's job. So is lighting a show's cues as soon as an advance returns them.
+### Music
+- The show's clock starts at zero, is never negative, and moves with the panel's time only while the
+  show runs. Only the music's position corrects it, by at most 1000 ms for each report.
+- From a start or a resume, and for as long as the show runs, its clock stays within 1000 ms of
+  where time alone would have put it. That's proved for a show of up to 36,000 years.
+- A position is refused in just the cases that [Following a soundtrack](#following-a-soundtrack)
+  gives. Reporting one fires no cue, skips no entry, and never counts as a press of the dead-man.
 
-## What's checked in other ways
-**As your program is built.** Each `ArmedRail` has to be handed back on every path. You can't copy,
-forge or change one, or copy a panel, or set a panel's fields. test/misuse.sh tries each of
-these in a new project, as test/examples.sh and test/ban.sh do the example and the ban above. A program that panics, hangs or is
-killed hands nothing back, so the hardware has to disarm by itself then.
+## What's checked as you build and run
+Your program doesn't build unless it hands each `ArmedRail` back on every path. Nor can it copy,
+forge or change one, copy a panel, or set a panel's fields. **A program that panics, hangs or is
+killed hands nothing back, so the hardware has to disarm by itself then.**
 
-**At run time.** `disarm` panics on an `ArmedRail` from a panel with another id, or for a rail whose
-switch is off on this panel, unless the compiler catches it first. `can_take_back(armed)` says if
-it's accepted. Give each panel its own id: two with the same id and the same rail armed can swap
-theirs unnoticed, though each panel still has to get one.
+`disarm` panics on an `ArmedRail` from a panel with another id, or for a rail whose switch is off on
+this panel, unless the compiler catches it first. `can_take_back(armed)` says if it's accepted. Give
+each panel its own id: two with the same id and the same rail armed can swap theirs unnoticed,
+though each panel still has to get one.
 
-**Only by tests.** These are which reason a refusal or a skip gives if several are true, its
-wording, and that a venue's ban stops a build. So are that a script's ties fire as listed, that an
-advance and the check list their cues in firing order, and that a show of 10,000 cues runs quickly.
-Generated sequences of reports, with and without a show, are also compared with a separate model.
-test/firmware.sh runs the library above from C, test/page.sh runs the page in a simulated browser,
-and they check the limit of each. test/interface.sh fails if the package gains a public call that the
-panel's claims wouldn't cover.
+## What's only tested
+- Which reason a refusal or a skip gives if several are true is only tested, and so is its wording.
+- Tests check that a script's ties fire as listed, that an advance and the check list their cues in
+  firing order, and that a show of 10,000 cues runs quickly.
+- Generated sequences of reports, with and without a show, are compared with a separate model.
+- Scripts try the ban and each misuse above in a new project. They also run the first program, the
+  firmware library from C and the page in a simulated browser, and check both of the two limits.
+
+## Working on the package
+Run `stet prove --thorough`, and then `stet test --thorough --scripts`. The scripts need `cc` and
+`node`. NOTES.md has the rules that must always hold, and the finer ones that this page leaves out.
+
+| Where | What belongs there |
+|-|-|
+| firing_panel.stet | It has the `Panel`, and the claims that hold across all its calls, by subject. |
+| panel/ and show/ | Each file has one subject's calls, their claims and the definitions that those use. |
+| proved.stet | It proves the rules that are about whole sequences of reports. |
+| NAME.tests | The tests of one subject go beside its NAME.stet. Shared helpers are in firing_panel.tests and show/helpers.tests. |
+| tests/ | Stet tests that cross subjects go here, and use only what a caller can. |
+| test/ | Shell scripts go here, for what needs the compiler or another project. interface.sh fails if the package gains a public call that the panel's claims wouldn't cover. |
+| demo/ | These are the examples, each with its tests. |
