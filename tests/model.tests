@@ -1,6 +1,6 @@
-// Compares the panel with a model that's written from the rules in NOTES.md. The model keeps no
-// state but a log of what happened, and works each answer out from that. Its show runs a
-// millisecond at a time.
+// Compares the panel with a model that's written from the rules in README.md and NOTES.md. The
+// model keeps no state but a log of what happened, and works each answer out from that. Its show
+// runs a millisecond at a time.
 import firing_panel {
   ArmedRail, CueId, EntryState, IgniterClass, Microamps, Panel, Refusal, ScriptEntry, ScriptRefusal,
   ShowEntry, ShowState,
