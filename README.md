@@ -122,7 +122,7 @@ come back.
 | `hold_show(at)` | Holds a running show, and stops its clock. It's never refused. |
 | `stop_show(at)` | Ends a running or held show, and skips its waiting entries. It's never refused. |
 | `show_state()`, `show_clock()` | Read the show as of the latest report: `:no_script`, `:ready`, `:running`, `:held(cause)` or `:over`. |
-| `show_entries()` | Lists the entries in firing order, each `:waiting`, `:fired_by_show(show_time)`, `:fired_by_hand` or `:skipped(reason)`. |
+| `show_entries()` | Lists the entries in firing order, each `:waiting`, `:fired_by_show(clock)`, `:fired_by_hand` or `:skipped(reason)`. `clock` is what the show's clock read as the cue fired. |
 
 - A show also holds when the key is removed, and at the instant that the last press becomes 2000 ms
   old. Only `resume_show` restarts it, so call that only when the operator asks.
@@ -314,8 +314,8 @@ The rules below are proved too.
 ### Arming
 - Only `arm` arms a rail, and only with the key on. The rail's switch has to be turned off between
   armings, even if the key was removed.
-- A rail stays armed until it's disarmed, the key is removed or its last cue fires. It reads as
-  fired only if all its cues are.
+- A rail stays armed until it's disarmed, the key is removed or its last cue fires. `disarm` leaves
+  it fired if all its cues are, and otherwise disarmed.
 - Once every `ArmedRail` has been handed back, no rail is armed. That's proved for a program with
   one or two panels, even if they share an id and their `ArmedRail`s get swapped.
 
@@ -339,11 +339,13 @@ The rules below are proved too.
 ### Shows
 These rules go by the show's own clock, which the music can put up to a second out each time that
 the show is started or resumed.
-- **Loading.** A script is refused only for the reasons given above, and then nothing changes. If an
+- **Loading.** A script is refused in just the cases given above, and then nothing changes. If an
   entry is blamed, it's the first bad one. Any other script is loaded whole, in order of show time.
 - **Checking.** `check_script` lists just the waiting entries that the key, the arming or a test
   would keep from firing, each with a true reason. One that it doesn't list can still be skipped as
   late.
+- **Starting.** Only a start or a resume sets a show running, and both need the key on and a press
+  under 2000 ms old.
 - **Firing.** The show fires a cue only while it's running, only from the cue's show time to 250 ms
   after, and only if `fire` would accept it. An advance fires every waiting entry that meets those
   rules, and returns just those cues, each once.
@@ -351,7 +353,7 @@ the show is started or resumed.
   never retries it. Stopping skips just the waiting entries. Neither call ever hangs.
 - **Holding.** A show holds when the operator says so, when the key is removed, or at the instant
   that the last press becomes 2000 ms old. It stays held, with its clock still, until it's resumed
-  or stopped, or its last waiting cue is fired by hand. Only a start or a resume sets it running.
+  or stopped, or its last waiting cue is fired by hand.
 - **Reading.** A show is over exactly when no entry is waiting. An entry reads as fired by hand
   exactly when its cue has fired, but not by the show.
 

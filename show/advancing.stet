@@ -95,7 +95,7 @@ fn Panel.fire_or_skip_next(edit self, now: Duration) -> Bool {
     @show.skip_next(:refused(reason), @rails)
     false
   } else {
-    @mark_fired(entry.cue)
+    @mark_fired(entry.cue)  // This moves `next` on, which is why the index was kept.
     @show.entries[index].state = :fired_by_show(@show.clock)
     true
   }

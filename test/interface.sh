@@ -1,8 +1,9 @@
 #!/bin/sh
-# Panel's claims say what its methods do to the panel that they're called on. They don't see a public
-# function that edits a panel in another way, makes a second one, or makes or uses up an ArmedRail.
-# So this lists each public declaration that names either type, other than as such a method's self.
-# Before you add one to the list, give it claims, and add it to the reports in proved.stet.
+# Panel's claims say what its methods do to the panel that they're called on. They don't see a
+# public function that edits a panel in another way, makes a second one, or makes or uses up an
+# ArmedRail. So this lists each public declaration that names either type, other than as such a
+# method's self. Before you add one to the list, give it claims, and add it to the reports in
+# proved.stet.
 set -e
 
 expected='pub unique type Panel {
